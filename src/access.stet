@@ -56,3 +56,9 @@ Branches is tables.Shared { name = "branch" }
 
 pub fn branches() -> sql.Rows<Branches> { Branches.rows().read_only() }
 pub fn branches_to_edit(_: Admin) -> sql.Writable<Branches, sql.Everyone> { Branches.rows() }
+
+pub type Banks {}
+Banks is tables.Shared { name = "bank" }
+
+pub fn banks() -> sql.Rows<Banks> { Banks.rows().read_only() }
+pub fn banks_to_edit(_: Admin) -> sql.Writable<Banks, sql.Everyone> { Banks.rows() }

@@ -1,6 +1,6 @@
 import keys
 import server/scenarios { anonymous }
-import ./scene { add_economist, admin, with_server }
+import ./scene { add_branch, add_cashier, add_economist, admin, with_server }
 
 with scenarios
 with Keys, keys.KeyChecks = scene.secrets()
@@ -12,5 +12,25 @@ test "only admins hand out tokens, and a new token ends the last one" {
     expect eve.post("/accounts/2/token", "").status() == 403
     expect admin().post("/accounts/2/token", "").status() == 201
     expect eve.post("/accounts/2/token", "").status() == 401
+  })
+}
+
+test "a cashier, and only a cashier, belongs to a branch" {
+  with_server(() => {
+    _ = add_cashier("ann", add_branch("North"))
+    expect admin().get("/accounts").json_at("items.1")
+      == `{"id":2,"name":"ann","role":"cashier","branch_id":1}`
+    expect admin().post("/accounts", `{"name":"bo","role":"cashier"}`).status() == 400
+    expect admin().post("/accounts", `{"name":"bo","role":"admin","branch_id":1}`).status() == 400
+    expect admin().post("/accounts", `{"name":"bo","role":"cashier","branch_id":9}`).status() == 404
+  })
+}
+
+test "a revoked token stops working" {
+  with_server(() => {
+    eve = add_economist("eve")
+    expect eve.get("/branches").status() == 200
+    expect admin().delete("/accounts/2/token").status() == 204
+    expect eve.get("/branches").status() == 401
   })
 }

@@ -26,5 +26,18 @@ pub Migrations is db.Schema {
       "create_branch",
       "create table branch (id bigserial primary key, name text not null unique)",
     ),
+    db.step(
+      "add_account_branch",
+      """
+        alter table account
+          add column branch_id bigint references branch,
+          add constraint only_cashiers_have_branches
+            check ((role = 'cashier') = (branch_id is not null))
+        """,
+    ),
+    db.step(
+      "create_bank",
+      "create table bank (id bigserial primary key, name text not null unique)",
+    ),
   ]
 }

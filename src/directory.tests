@@ -13,3 +13,11 @@ test "an admin adds a branch, under a name that's free" {
     expect admin().post("/branches", `{"name":" "}`).status() == 400
   })
 }
+
+test "everyone sees the banks that an admin adds" {
+  with_server(() => {
+    expect admin().post("/banks", `{"name":"Harbour"}`).status() == 201
+    expect admin().post("/banks", `{"name":"Harbour"}`).status() == 409
+    expect add_economist("eve").get("/banks").json_at("items") == `[{"id":1,"name":"Harbour"}]`
+  })
+}

@@ -36,3 +36,12 @@ fn add_account(name: Str, body: Str) -> TestClient {
 pub fn add_economist(name: Str) -> TestClient {
   add_account(name, json.object().put("name", name).put("role", "economist").finish())
 }
+
+pub fn add_cashier(name: Str, branch_id: Int) -> TestClient {
+  body = json.object().put("name", name).put("role", "cashier").put("branch_id", branch_id)
+  add_account(name, body.finish())
+}
+
+pub fn add_branch(name: Str) -> Int {
+  created(admin().post("/branches", json.object().put("name", name).finish()))
+}
