@@ -7,6 +7,7 @@ import sql { Row }
 import server/auth
 import server/http { MaybeStaff, SignedIn, Staff }
 import server/tables
+import server/verbs
 
 // ## Callers
 
@@ -16,6 +17,10 @@ pub Role is Json
 pub Role is Row
 
 pub type Admin = Staff<Text>
+
+// An economist or an admin.
+pub type Economist = verbs.HasRole<Text, 1>
+expect Int(Role.economist) == 1
 
 // The first migration adds this account, which is an admin.
 const admin_id: Str = "1"
@@ -62,3 +67,12 @@ Banks is tables.Shared { name = "bank" }
 
 pub fn banks() -> sql.Rows<Banks> { Banks.rows().read_only() }
 pub fn banks_to_edit(_: Admin) -> sql.Writable<Banks, sql.Everyone> { Banks.rows() }
+
+pub type Denominations {}
+Denominations is tables.Shared { name = "denomination" }
+
+pub fn denominations() -> sql.Rows<Denominations> { Denominations.rows().read_only() }
+
+pub fn denominations_to_edit(_: Economist) -> sql.Writable<Denominations, sql.Everyone> {
+  Denominations.rows()
+}

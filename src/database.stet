@@ -39,5 +39,18 @@ pub Migrations is db.Schema {
       "create_bank",
       "create table bank (id bigserial primary key, name text not null unique)",
     ),
+    db.step(
+      "create_denomination",
+      """
+        create table denomination (
+          id bigserial primary key,
+          face_value numeric(15, 2) not null unique,
+          bundle_size bigint not null,
+          batch_size bigint not null,
+          reserve_percent numeric(4, 1) not null,
+          yearly_growth_percent numeric(4, 1) not null,
+          assumed_life_days bigint not null)
+        """,
+    ),
   ]
 }

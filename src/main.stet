@@ -11,11 +11,13 @@ import server/http
 import ./access { Role }
 import ./accounts
 import ./database
+import ./denominations
 import ./directory
 
 fn add_routes(edit router: http.Router<Text>) {
   accounts.add_routes(edit router)
   directory.add_routes(edit router)
+  denominations.add_routes(edit router)
   router.health("/healthz", () => true)
 }
 

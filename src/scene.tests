@@ -45,3 +45,8 @@ pub fn add_cashier(name: Str, branch_id: Int) -> TestClient {
 pub fn add_branch(name: Str) -> Int {
   created(admin().post("/branches", json.object().put("name", name).finish()))
 }
+
+pub const tens: Str = """
+  \{"face_value": 10, "bundle_size": 100,
+   "policy": \{"batch_size": 1000, "reserve_percent": 10, "assumed_life_days": 1000}}
+  """
