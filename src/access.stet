@@ -5,7 +5,7 @@ import json { Json }
 import keys
 import sql { Row }
 import server/auth
-import server/http { MaybeStaff, SignedIn, Staff }
+import server/http { SignedIn, Staff }
 import server/tables
 import server/verbs
 
@@ -43,6 +43,10 @@ pub fn sign_in(request: http.SignInRequest, admin_token: keys.Key) -> auth.SignI
   })
 }
 
+pub fn account_id(caller: SignedIn<Text>) -> Int {
+  caller.id.to_int() else panic("sign_in names each caller by their account's id")
+}
+
 // ## Tables
 
 pub type Accounts {}
@@ -76,3 +80,17 @@ pub fn denominations() -> sql.Rows<Denominations> { Denominations.rows().read_on
 pub fn denominations_to_edit(_: Economist) -> sql.Writable<Denominations, sql.Everyone> {
   Denominations.rows()
 }
+
+pub type Supplies {}
+Supplies is tables.Shared { name = "supply" }
+
+pub type Vaults {}
+Vaults is tables.Shared { name = "vault" }
+
+pub type Journal {}
+Journal is tables.Shared { name = "movement" }
+
+// package.stet lets only ledger.stet call these three.
+pub fn supplies_for_ledger() -> sql.Writable<Supplies, sql.Everyone> { Supplies.rows() }
+pub fn vaults_for_ledger() -> sql.Writable<Vaults, sql.Everyone> { Vaults.rows() }
+pub fn journal_for_ledger() -> sql.Writable<Journal, sql.Everyone> { Journal.rows() }

@@ -1,5 +1,6 @@
 // The tables, and the rules that the database enforces on them.
 import server/db
+import server/db_rules
 import server/idempotency_sql
 
 pub type Migrations {}
@@ -50,6 +51,56 @@ pub Migrations is db.Schema {
           reserve_percent numeric(4, 1) not null,
           yearly_growth_percent numeric(4, 1) not null,
           assumed_life_days bigint not null)
+        """,
+    ),
+    db.step(
+      "create_books",
+      """
+        create table supply (
+          id bigint primary key references denomination,
+          printed bigint not null default 0,
+          circulating bigint not null default 0 check (circulating >= 0),
+          destroyed bigint not null default 0 check (destroyed >= 0));
+        create table vault (
+          denomination_id bigint not null references supply,
+          branch_id bigint not null references branch,
+          in_transit bigint not null check (in_transit >= 0),
+          ready bigint not null check (ready >= 0),
+          unsorted bigint not null check (unsorted >= 0),
+          worn bigint not null check (worn >= 0),
+          primary key (denomination_id, branch_id))
+        """,
+    ),
+    db_rules.always(
+      "books_balance",
+      "supply",
+      """
+        printed = circulating + destroyed + (
+          select coalesce(sum(in_transit + ready + unsorted + worn), 0)
+          from vault where denomination_id = supply.id)
+        """,
+    ),
+    db.step(
+      "create_movement",
+      """
+        create table movement (
+          id bigserial primary key,
+          status text not null,
+          kind text not null,
+          denomination_id bigint not null references supply,
+          day date not null,
+          notes bigint not null check (notes > 0),
+          branch_id bigint references branch,
+          from_branch_id bigint references branch,
+          bank_id bigint references bank,
+          worn bigint check (worn between 0 and notes),
+          settles_id bigint references movement,
+          recorded_by bigint not null references account,
+          recorded_at timestamptz not null default now());
+        create unique index opened_once on movement (denomination_id, coalesce(branch_id, 0))
+          where kind = 'opening' and status = 'done';
+        create unique index settled_once on movement (settles_id)
+          where settles_id is not null and status = 'done'
         """,
     ),
   ]

@@ -7,6 +7,7 @@ import server/http { Created, SignedIn }
 import server/verbs { Verbs }
 import ./access { Economist }
 import ./books { Quantity }
+import ./ledger
 import ./policy { Policy }
 import ./wire { Paging }
 
@@ -43,7 +44,10 @@ fn add(economist: Economist, edit tx: Tx, new: NewDenomination) -> Created<Denom
        {new.policy.yearly_growth_percent}, {new.policy.assumed_life_days})
     on conflict (face_value) do nothing returning *
     """)
-  Created(added else fail error.conflict("That denomination exists.", code: "face_value_taken"))
+    else fail error.conflict("That denomination exists.", code: "face_value_taken")
+
+  ledger.open_books(edit tx, added.id)
+  Created(added)
 }
 
 fn list(_: SignedIn<Text>, paging: Paging) -> Page<Denomination> {

@@ -50,3 +50,20 @@ pub const tens: Str = """
   \{"face_value": 10, "bundle_size": 100,
    "policy": \{"batch_size": 1000, "reserve_percent": 10, "assumed_life_days": 1000}}
   """
+
+// Eve is an economist. Ann is the cashier at branch 1, and Bo at branch 2.
+pub data Staff { eve: TestClient, ann: TestClient, bo: TestClient }
+
+// Adds bank 1 and denomination 1. For over a year, that has had 10,000 notes in circulation, and
+// 2,000 ready at branch 1.
+pub fn open_for_business() -> Staff {
+  eve = add_economist("eve")
+  (ann, bo) = (add_cashier("ann", add_branch("North")), add_cashier("bo", add_branch("South")))
+  _ = created(admin().post("/banks", `{"name":"Harbour"}`))
+  _ = created(eve.post("/denominations", tens))
+  _ = created(eve.post("/openings", `{"denomination_id":1,"notes":10000,"day":"2026-01-01"}`))
+  _ = created(
+    eve.post("/openings", `{"denomination_id":1,"branch_id":1,"notes":2000,"day":"2026-01-01"}`)
+  )
+  Staff { eve, ann, bo }
+}

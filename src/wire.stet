@@ -1,6 +1,8 @@
 // The parts of requests and replies that several routes share.
+import error
 import json { Json }
 import sql { Row }
+import time { Date }
 import server/owned
 
 pub type Name = Text where 1 <= it.char_count() <= 100 and not it.is_blank()
@@ -9,3 +11,13 @@ pub data Added is Json, Row { id: Int }
 
 // Reads a list's `after` and `limit` from the query string.
 pub type Paging = owned.Wanted<100>
+
+pub fn today() -> Date { time.date(Clock.now()) }
+
+// A movement may be recorded late, but not early.
+pub fn day_or_today(sent: Date?) -> Date {
+  day = sent else return today()
+  if day > today() { fail error.bad_request("That day hasn't come yet.") }
+  if day.year < 1900 { fail error.bad_request("That day is before 1900.") }
+  day
+}

@@ -1,0 +1,100 @@
+// Keeps the books and the journal of movements in the database. No other module writes to them.
+import error
+import json { Json }
+import sql { Row }
+import server/db { Tx }
+import server/row
+import ./access
+import ./books { Books, Count, Place, TooFew, Vault }
+import ./movement { Movement }
+
+// A printing or a shipment is pending until it arrives, and a deposit until it's sorted.
+pub type Status = pending | done
+pub Status is Json
+pub Status is Row
+
+pub data Entry is Json, Row {
+  id: Int,
+  status: Status,
+  movement: Movement,
+  recorded_by: Int,
+  recorded_at: Moment,
+}
+
+data Supply is Row { id: Int, printed: Count, circulating: Count, destroyed: Count }
+pub data VaultRow is Json, Row { denomination_id: Int, branch_id: Int, notes: Vault }
+
+pub fn open_books(edit tx: Tx, denomination_id: Int) {
+  tx.execute("insert into {access.supplies_for_ledger()} (id) values ({denomination_id})")
+}
+
+pub fn read_books(edit tx: Tx, denomination_id: Int) -> Books {
+  supply = error.found(tx.find<Supply>(access.supplies_for_ledger(), denomination_id))
+  rows = tx.all<VaultRow>(
+    "select * from {access.vaults_for_ledger()} where denomination_id = {denomination_id}"
+  )
+  vaults = Map.of(rows, vault => (vault.branch_id, vault.notes))
+  Books.of(supply.printed, supply.circulating, supply.destroyed, vaults)
+    else panic("the database only commits books that balance")
+}
+
+// All changes to a denomination's books and journal take turns, by taking this lock first.
+fn lock(edit tx: Tx, denomination_id: Int) {
+  if tx.find_for_update<Supply>(access.supplies_for_ledger(), denomination_id) is none {
+    fail error.not_found("There's no such denomination.")
+  }
+}
+
+fn save_books(edit tx: Tx, denomination_id: Int, before: Books, after: Books) {
+  tx.execute("""
+    update {access.supplies_for_ledger()}
+    set printed = {after.printed}, circulating = {after.circulating}, destroyed = {after.destroyed}
+    where id = {denomination_id}
+    """)
+
+  for branch_id, vault in after.vaults {
+    if vault == before.vault(branch_id) { continue }
+    tx.execute("""
+      insert into {access.vaults_for_ledger()}
+        (denomination_id, branch_id, in_transit, ready, unsorted, worn)
+      values ({denomination_id}, {branch_id},
+        {vault.in_transit}, {vault.ready}, {vault.unsorted}, {vault.worn})
+      on conflict (denomination_id, branch_id) do update
+      set in_transit = excluded.in_transit, ready = excluded.ready,
+        unsorted = excluded.unsorted, worn = excluded.worn
+      """)
+  }
+}
+
+fn refusal(too_few: TooFew) -> error.Error {
+  held = too_few.held
+  reason: error.Sentence = match too_few.place {
+    :press => "The books only have room for {held} more notes."
+    :transit(_) => "Only {held} notes are on their way to that branch."
+    :ready(_) => "The vault has only {held} notes ready to issue."
+    :unsorted(_) => "The vault has only {held} unsorted notes."
+    :worn(_) => "The vault has only {held} worn notes."
+    :circulation => "Only {held} notes are in circulation."
+    :shredder => "Only {held} notes have been destroyed."
+  }
+
+  error.conflict(reason, code: "too_few_notes")
+}
+
+pub fn record(edit tx: Tx, account_id: Int, movement: Movement) -> Entry {
+  lock(edit tx, movement.denomination_id)
+  before = read_books(edit tx, movement.denomination_id)
+  after = movement.applied_to(before) catch too_few { fail refusal(too_few) }
+  save_books(edit tx, movement.denomination_id, before, after)
+
+  status: Status = if movement.kind is :printing | :shipment | :deposit { :pending } else { :done }
+  row.required(tx.execute_one<Entry>("""
+    insert into {access.journal_for_ledger()}
+      (status, kind, denomination_id, day, notes, branch_id, from_branch_id, bank_id, worn,
+       settles_id, recorded_by)
+    values ({status}, {movement.kind}, {movement.denomination_id}, {movement.day}, {movement.notes},
+      {movement.branch_id}, {movement.from_branch_id}, {movement.bank_id}, {movement.worn},
+      {movement.settles_id}, {account_id})
+    returning *
+    """))
+}

@@ -1,0 +1,30 @@
+import keys
+import server/scenarios
+import ./scene { open_for_business, with_server }
+
+with scenarios
+with Keys, keys.KeyChecks = scene.secrets()
+
+test "opening balances count as printed" {
+  with_server(() => {
+    staff = open_for_business()
+    expect staff.eve.get("/denominations/1/position").body
+      == `{"printed":12000,"in_vaults":{"ready":2000,"unsorted":0,"worn":0},`
+        + `"in_transit":0,"in_circulation":10000,"destroyed":0}`
+    expect staff.eve.get("/denominations/2/position").status() == 404
+  })
+}
+
+test "a place has one opening balance, on a day that has come" {
+  with_server(() => {
+    eve = open_for_business().eve
+    expect eve.post("/openings", `{"denomination_id":1,"notes":5}`).status() == 409
+    expect eve.post("/openings", `{"denomination_id":1,"branch_id":1,"notes":5}`).status() == 409
+    expect eve.post("/openings", `{"denomination_id":2,"notes":5}`).status() == 404
+
+    south = `{"denomination_id":1,"branch_id":2,"notes":5,"day":"DAY"}`
+    expect eve.post("/openings", south.replace("DAY", "2027-03-02")).status() == 400
+    expect eve.post("/openings", south.replace("DAY", "0000-01-01")).status() == 400
+    expect eve.post("/openings", south.replace("DAY", "2027-03-01")).status() == 201
+  })
+}
