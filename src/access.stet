@@ -1,11 +1,14 @@
 // Who is calling, and which rows they may reach. A statement takes each table from one of these
 // functions, and the library adds the owner's condition, so a handler can't forget it.
 
+import error
 import json { Json }
 import keys
 import sql { Row }
 import server/auth
+import server/db { Tx }
 import server/http { SignedIn, Staff }
+import server/row
 import server/tables
 import server/verbs
 
@@ -45,6 +48,25 @@ pub fn sign_in(request: http.SignInRequest, admin_token: keys.Key) -> auth.SignI
 
 pub fn account_id(caller: SignedIn<Text>) -> Int {
   caller.id.to_int() else panic("sign_in names each caller by their account's id")
+}
+
+data Posting is Row { branch_id: Int? }
+
+// A constraint gives every cashier a branch, and nobody else.
+fn branch_of(caller: SignedIn<Text>, edit tx: Tx) -> Int? {
+  row.required(
+    tx.one<Posting>("select branch_id from {Accounts.readable(caller.owner())}")
+  ).branch_id
+}
+
+pub check Cashier { pub readonly id: Int, pub readonly branch_id: Int }
+
+pub Cashier is verbs.Caller<Text> {
+  checks = ["cashier"]
+  fn admit(take by: SignedIn<Text>, _given: (), edit tx: Tx) -> Cashier {
+    branch_id = branch_of(by, edit tx) else fail error.forbidden("Only a cashier may do that.")
+    Cashier { id: account_id(by), branch_id }
+  }
 }
 
 // ## Tables
@@ -89,6 +111,11 @@ Vaults is tables.Shared { name = "vault" }
 
 pub type Journal {}
 Journal is tables.Shared { name = "movement" }
+
+// What came to the cashier's branch, or happened there.
+pub fn journal_at(cashier: Cashier) -> sql.Rows<Journal> {
+  Journal.rows().read_only().where("branch_id = {cashier.branch_id}")
+}
 
 // package.stet lets only ledger.stet call these three.
 pub fn supplies_for_ledger() -> sql.Writable<Supplies, sql.Everyone> { Supplies.rows() }

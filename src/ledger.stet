@@ -2,6 +2,7 @@
 import error
 import json { Json }
 import sql { Row }
+import time { Date }
 import server/db { Tx }
 import server/row
 import ./access
@@ -81,8 +82,27 @@ fn refusal(too_few: TooFew) -> error.Error {
   error.conflict(reason, code: "too_few_notes")
 }
 
+fn read_entry(edit tx: Tx, id: Int) -> Entry {
+  error.found(tx.find<Entry>(access.journal_for_ledger(), id))
+}
+
+fn settle(edit tx: Tx, id: Int, day: Date) {
+  entry = read_entry(edit tx, id)
+  if entry.status != :pending {
+    fail error.conflict("Movement {id} is no longer pending.", code: "not_pending")
+  }
+
+  if day < entry.movement.day {
+    fail error.conflict("That day is before movement {id}.", code: "too_early")
+  }
+
+  tx.execute("update {access.journal_for_ledger()} set status = 'done' where id = {id}")
+}
+
 pub fn record(edit tx: Tx, account_id: Int, movement: Movement) -> Entry {
   lock(edit tx, movement.denomination_id)
+  if movement.settles_id is some(id) { settle(edit tx, id, movement.day) }
+
   before = read_books(edit tx, movement.denomination_id)
   after = movement.applied_to(before) catch too_few { fail refusal(too_few) }
   save_books(edit tx, movement.denomination_id, before, after)

@@ -10,6 +10,7 @@ import server/db { Db, Tx }
 import server/http
 import ./access { Role }
 import ./accounts
+import ./counter
 import ./database
 import ./denominations
 import ./directory
@@ -20,6 +21,7 @@ fn add_routes(edit router: http.Router<Text>) {
   directory.add_routes(edit router)
   denominations.add_routes(edit router)
   positions.add_routes(edit router)
+  counter.add_routes(edit router)
   router.health("/healthz", () => true)
 }
 

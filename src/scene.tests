@@ -1,5 +1,4 @@
-// Helpers for tests that run the real server beside an empty database. The clock starts on
-// 2027-03-01.
+// Helpers for tests that run the real server beside an empty database.
 import json
 import keys { FakeKeys }
 import server/db { Schema }
@@ -7,6 +6,9 @@ import server/scenarios { Reply, TestClient, as_user }
 import server/test_db
 import ./database
 import ./main
+
+// The simulated clock starts on this day.
+const first_day: Str = "2027-03-01"
 
 const admin_token: Str = "the admin's token for tests"
 
@@ -66,4 +68,30 @@ pub fn open_for_business() -> Staff {
     eve.post("/openings", `{"denomination_id":1,"branch_id":1,"notes":2000,"day":"2026-01-01"}`)
   )
   Staff { eve, ann, bo }
+}
+
+pub fn issue(cashier: TestClient, bundles: Int, day: Str = first_day) -> Reply {
+  body = json.object().put("denomination_id", 1).put("bank_id", 1).put("bundles", bundles)
+  cashier.post("/issues", body.put("day", day).finish())
+}
+
+pub fn deposit(cashier: TestClient, notes: Int, day: Str = first_day) -> Reply {
+  body = json.object().put("denomination_id", 1).put("bank_id", 1).put("notes", notes)
+  cashier.post("/deposits", body.put("day", day).finish())
+}
+
+pub fn sort(
+  cashier: TestClient,
+  deposit_id: Int,
+  reusable: Int,
+  worn: Int,
+  day: Str = first_day,
+) -> Reply {
+  body = json.object().put("deposit_id", deposit_id).put("reusable", reusable).put("worn", worn)
+  cashier.post("/sortings", body.put("day", day).finish())
+}
+
+pub fn destroy(cashier: TestClient, notes: Int, day: Str = first_day) -> Reply {
+  body = json.object().put("denomination_id", 1).put("notes", notes)
+  cashier.post("/destructions", body.put("day", day).finish())
 }
