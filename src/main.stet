@@ -15,6 +15,7 @@ import ./database
 import ./denominations
 import ./directory
 import ./positions
+import ./shipments
 
 fn add_routes(edit router: http.Router<Text>) {
   accounts.add_routes(edit router)
@@ -22,6 +23,7 @@ fn add_routes(edit router: http.Router<Text>) {
   denominations.add_routes(edit router)
   positions.add_routes(edit router)
   counter.add_routes(edit router)
+  shipments.add_routes(edit router)
   router.health("/healthz", () => true)
 }
 

@@ -95,3 +95,12 @@ pub fn destroy(cashier: TestClient, notes: Int, day: Str = first_day) -> Reply {
   body = json.object().put("denomination_id", 1).put("notes", notes)
   cashier.post("/destructions", body.put("day", day).finish())
 }
+
+pub fn ship(cashier: TestClient, to_branch_id: Int, notes: Int) -> Reply {
+  body = json.object().put("denomination_id", 1).put("to_branch_id", to_branch_id)
+  cashier.post("/shipments", body.put("notes", notes).finish())
+}
+
+pub fn receive(cashier: TestClient, movement_id: Int) -> Reply {
+  cashier.post("/arrivals", json.object().put("movement_id", movement_id).finish())
+}
