@@ -103,6 +103,11 @@ pub fn denominations_to_edit(_: Economist) -> sql.Writable<Denominations, sql.Ev
   Denominations.rows()
 }
 
+pub type PrintOrders {}
+PrintOrders is tables.Shared { name = "print_order" }
+
+pub fn print_orders(_: Economist) -> sql.Writable<PrintOrders, sql.Everyone> { PrintOrders.rows() }
+
 pub type Supplies {}
 Supplies is tables.Shared { name = "supply" }
 
@@ -111,6 +116,8 @@ Vaults is tables.Shared { name = "vault" }
 
 pub type Journal {}
 Journal is tables.Shared { name = "movement" }
+
+pub fn whole_journal(_: Economist) -> sql.Rows<Journal> { Journal.rows().read_only() }
 
 // What came to the cashier's branch, or happened there.
 pub fn journal_at(cashier: Cashier) -> sql.Rows<Journal> {

@@ -25,15 +25,11 @@ data NewIssue is Json { denomination_id: Int, bank_id: Int, bundles: Quantity, d
 fn issue(cashier: Cashier, edit tx: Tx, new: NewIssue) -> Created<Entry> {
   directory.require_bank(edit tx, new.bank_id)
   bundle_size = denominations.find(edit tx, new.denomination_id).bundle_size
-  if new.bundles > books.max_notes / bundle_size {
-    fail error.bad_request("That's more notes than the books can hold.")
-  }
-
   Created(ledger.record(edit tx, cashier.id, Movement {
     kind: :issue,
     denomination_id: new.denomination_id,
     day: wire.day_or_today(new.day),
-    notes: new.bundles * bundle_size,
+    notes: wire.notes_in(new.bundles, bundle_size),
     branch_id: cashier.branch_id,
     bank_id: new.bank_id,
   }))

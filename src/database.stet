@@ -103,5 +103,18 @@ pub Migrations is db.Schema {
           where settles_id is not null and status = 'done'
         """,
     ),
+    db.step(
+      "create_print_order",
+      """
+        create table print_order (
+          id bigserial primary key,
+          denomination_id bigint not null references denomination,
+          year bigint not null,
+          notes bigint not null check (notes > 0),
+          is_canceled boolean not null default false);
+        alter table movement add column order_id bigint references print_order;
+        create index movement_by_order on movement (order_id) where order_id is not null
+        """,
+    ),
   ]
 }

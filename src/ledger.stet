@@ -111,10 +111,10 @@ pub fn record(edit tx: Tx, account_id: Int, movement: Movement) -> Entry {
   row.required(tx.execute_one<Entry>("""
     insert into {access.journal_for_ledger()}
       (status, kind, denomination_id, day, notes, branch_id, from_branch_id, bank_id, worn,
-       settles_id, recorded_by)
+       settles_id, order_id, recorded_by)
     values ({status}, {movement.kind}, {movement.denomination_id}, {movement.day}, {movement.notes},
       {movement.branch_id}, {movement.from_branch_id}, {movement.bank_id}, {movement.worn},
-      {movement.settles_id}, {account_id})
+      {movement.settles_id}, {movement.order_id}, {account_id})
     returning *
     """))
 }

@@ -15,6 +15,7 @@ import ./database
 import ./denominations
 import ./directory
 import ./positions
+import ./print_orders
 import ./shipments
 
 fn add_routes(edit router: http.Router<Text>) {
@@ -24,6 +25,7 @@ fn add_routes(edit router: http.Router<Text>) {
   positions.add_routes(edit router)
   counter.add_routes(edit router)
   shipments.add_routes(edit router)
+  print_orders.add_routes(edit router)
   router.health("/healthz", () => true)
 }
 

@@ -25,6 +25,7 @@ pub data Movement {
   branch_id: Int? = none,  // For notes that travel, this is where they're going.
   from_branch_id: Int? = none,
   bank_id: Int? = none,
+  order_id: Int? = none,    // The print order that a printing fills.
   worn: Count? = none,      // How many of a sorting's notes aren't reusable.
   settles_id: Int? = none,  // What an arrival receives, or a sorting sorts.
 }

@@ -104,3 +104,14 @@ pub fn ship(cashier: TestClient, to_branch_id: Int, notes: Int) -> Reply {
 pub fn receive(cashier: TestClient, movement_id: Int) -> Reply {
   cashier.post("/arrivals", json.object().put("movement_id", movement_id).finish())
 }
+
+pub fn place_order(economist: TestClient, year: Int, batches: Int) -> Reply {
+  body = json.object().put("denomination_id", 1).put("year", year).put("batches", batches)
+  economist.post("/print-orders", body.finish())
+}
+
+// The notes are sent to branch 2.
+pub fn print_notes(economist: TestClient, order_id: Int, notes: Int) -> Reply {
+  body = json.object().put("order_id", order_id).put("to_branch_id", 2).put("notes", notes)
+  economist.post("/printings", body.finish())
+}

@@ -4,6 +4,7 @@ import json { Json }
 import sql { Row }
 import time { Date }
 import server/owned
+import ./books { Quantity }
 
 pub type Name = Text where 1 <= it.char_count() <= 100 and not it.is_blank()
 
@@ -20,4 +21,13 @@ pub fn day_or_today(sent: Date?) -> Date {
   if day > today() { fail error.bad_request("That day hasn't come yet.") }
   if day.year < 1900 { fail error.bad_request("That day is before 1900.") }
   day
+}
+
+// Returns how many notes are in some bundles or batches.
+pub fn notes_in(packs: Quantity, pack_size: Quantity) -> Quantity {
+  if packs > books.max_notes / pack_size {
+    fail error.bad_request("That's more notes than the books can hold.")
+  }
+
+  packs * pack_size
 }

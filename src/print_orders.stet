@@ -1,0 +1,91 @@
+// Orders that have been placed with the printer, and the printings that fill them.
+import error
+import json { Json }
+import sql { Row }
+import time { Date, Year }
+import server/db { Page, Tx }
+import server/http { Created }
+import server/row
+import server/verbs { Verbs }
+import ./access { Economist }
+import ./books { Count, Quantity }
+import ./denominations
+import ./directory
+import ./ledger { Entry }
+import ./movement { Movement }
+import ./wire { Paging }
+
+pub fn add_routes(edit router: http.Router<Text>) {
+  router.change("POST /print-orders", place)
+  router.read("GET /print-orders", list)
+  router.change("POST /print-orders/:id/cancel", cancel)
+  router.change("POST /printings", add_printing)
+}
+
+data PrintOrder is Json, Row {
+  id: Int,
+  denomination_id: Int,
+  year: Int,
+  notes: Quantity,
+  printed: Count,
+  is_canceled: Bool,
+}
+
+// What has been printed is read from the journal, so the two can't disagree.
+fn orders(economist: Economist) -> sql.Rows<PrintOrder> {
+  """
+    select id, denomination_id, year, notes, is_canceled,
+      (select coalesce(sum(movement.notes), 0)::bigint from {access.whole_journal(economist)}
+       where movement.order_id = print_order.id) as printed
+    from {access.print_orders(economist)}
+    """
+}
+
+fn list(economist: Economist, paging: Paging) -> Page<PrintOrder> {
+  db.page<PrintOrder>(orders(economist), "id", paging.page())
+}
+
+data NewOrder is Json { denomination_id: Int, year: Year, batches: Quantity }
+
+fn place(economist: Economist, edit tx: Tx, new: NewOrder) -> Created<PrintOrder> {
+  batch_size = denominations.find(edit tx, new.denomination_id).policy.batch_size
+  notes = wire.notes_in(new.batches, batch_size)
+  Created(row.required(tx.execute_one<PrintOrder>("""
+    insert into {access.print_orders(economist)} (denomination_id, year, notes)
+    values ({new.denomination_id}, {new.year}, {notes}) returning *, 0 as printed
+    """)))
+}
+
+// This cancels whatever hasn't been printed yet.
+fn cancel(economist: Economist, edit tx: Tx, id: Int) {
+  tx.must_change("update {access.print_orders(economist)} set is_canceled = true where id = {id}")
+}
+
+data NewPrinting is Json { order_id: Int, to_branch_id: Int, notes: Quantity, day: Date? }
+data OrderId is Row { id: Int }
+
+fn add_printing(economist: Economist, edit tx: Tx, new: NewPrinting) -> Created<Entry> {
+  directory.require_branch(edit tx, new.to_branch_id)
+
+  // The lock has a statement of its own, so that the next one sees printings that it waited for.
+  _ = tx.find_for_update<OrderId>(access.print_orders(economist), new.order_id)
+    else fail error.not_found("There's no such order.")
+  order = row.required(tx.find<PrintOrder>(orders(economist), new.order_id))
+  if order.is_canceled {
+    fail error.conflict("That order was canceled.", code: "canceled")
+  }
+
+  left = order.notes - order.printed
+  if new.notes > left {
+    fail error.conflict("That order has only {left} notes left to print.", code: "over_order")
+  }
+
+  Created(ledger.record(edit tx, access.account_id(economist.caller), Movement {
+    kind: :printing,
+    denomination_id: order.denomination_id,
+    day: wire.day_or_today(new.day),
+    notes: new.notes,
+    branch_id: new.to_branch_id,
+    order_id: order.id,
+  }))
+}
