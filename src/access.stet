@@ -69,6 +69,16 @@ pub Cashier is verbs.Caller<Text> {
   }
 }
 
+// Anyone who's signed in. If they have a branch, it's the only one that they see.
+pub check Viewer { branch_id: Int? }
+
+pub Viewer is verbs.Caller<Text> {
+  checks = ["own branch"]
+  fn admit(take by: SignedIn<Text>, _given: (), edit tx: Tx) -> Viewer {
+    Viewer { branch_id: branch_of(by, edit tx) }
+  }
+}
+
 // ## Tables
 
 pub type Accounts {}
@@ -114,10 +124,20 @@ Supplies is tables.Shared { name = "supply" }
 pub type Vaults {}
 Vaults is tables.Shared { name = "vault" }
 
+pub fn visible_vaults(viewer: Viewer) -> sql.Rows<Vaults> {
+  id = viewer.branch_id else return Vaults.rows().read_only()
+  Vaults.rows().where("branch_id = {id}").read_only()
+}
+
 pub type Journal {}
 Journal is tables.Shared { name = "movement" }
 
 pub fn whole_journal(_: Economist) -> sql.Rows<Journal> { Journal.rows().read_only() }
+
+pub fn visible_journal(viewer: Viewer) -> sql.Rows<Journal> {
+  id = viewer.branch_id else return Journal.rows().read_only()
+  Journal.rows().where_any(["branch_id = {id}", "from_branch_id = {id}"]).read_only()
+}
 
 // What came to the cashier's branch, or happened there.
 pub fn journal_at(cashier: Cashier) -> sql.Rows<Journal> {

@@ -116,5 +116,14 @@ pub Migrations is db.Schema {
         create index movement_by_order on movement (order_id) where order_id is not null
         """,
     ),
+    db.step(
+      "index_journal",
+      """
+        create index movement_by_branch on movement (branch_id, id);
+        create index movement_by_sender on movement (from_branch_id, id)
+          where from_branch_id is not null;
+        create index movement_by_status on movement (status, id)
+        """,
+    ),
   ]
 }

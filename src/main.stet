@@ -14,6 +14,7 @@ import ./counter
 import ./database
 import ./denominations
 import ./directory
+import ./journal
 import ./positions
 import ./print_orders
 import ./shipments
@@ -26,6 +27,7 @@ fn add_routes(edit router: http.Router<Text>) {
   counter.add_routes(edit router)
   shipments.add_routes(edit router)
   print_orders.add_routes(edit router)
+  journal.add_routes(edit router)
   router.health("/healthz", () => true)
 }
 

@@ -1,19 +1,20 @@
 // Where a denomination's notes are, and the opening balances that its books start from.
 import json { Json }
 import time { Date }
-import server/db { Tx }
+import server/db { Page, Tx }
 import server/http { Created }
 import server/verbs { Verbs }
-import ./access { Economist }
+import ./access { Economist, Viewer }
 import ./books { Books, Quantity }
 import ./directory
-import ./ledger { Entry }
+import ./ledger { Entry, VaultRow }
 import ./movement { Movement }
-import ./wire
+import ./wire { Paging }
 
 pub fn add_routes(edit router: http.Router<Text>) {
   router.change("POST /openings", add_opening)
   router.query("GET /denominations/:id/position", show_position)
+  router.read("GET /vaults", list_vaults)
 }
 
 // Without a branch, the notes are in circulation.
@@ -65,4 +66,8 @@ fn position_of(books: Books) -> Position {
 
 fn show_position(_: Economist, edit tx: Tx, id: Int) -> Position {
   position_of(ledger.read_books(edit tx, id))
+}
+
+fn list_vaults(viewer: Viewer, paging: Paging) -> Page<VaultRow> {
+  db.page<VaultRow>(access.visible_vaults(viewer), "denomination_id, branch_id", paging.page())
 }

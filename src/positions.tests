@@ -28,3 +28,14 @@ test "a place has one opening balance, on a day that has come" {
     expect eve.post("/openings", south.replace("DAY", "2027-03-01")).status() == 201
   })
 }
+
+test "a cashier sees only their own vault" {
+  with_server(() => {
+    staff = open_for_business()
+    _ = scene.created(scene.deposit(staff.bo, 7))
+    expect staff.eve.get("/vaults").int_at("items.size") == 2
+    expect staff.bo.get("/vaults").json_at("items")
+      == `[{"denomination_id":1,"branch_id":2,`
+        + `"notes":{"in_transit":0,"ready":0,"unsorted":7,"worn":0}}]`
+  })
+}

@@ -1,0 +1,31 @@
+// Looking through the movements that have been recorded.
+import server/db { Page }
+import server/http
+import server/verbs { Verbs }
+import ./access { Viewer }
+import ./ledger { Entry, Status }
+import ./movement { Kind }
+import ./wire { Paging }
+
+pub fn add_routes(edit router: http.Router<Text>) { router.read("GET /movements", list) }
+
+data Filter is http.Query {
+  denomination_id: Int?,
+  branch_id: Int?,
+  bank_id: Int?,
+  kind: Kind?,
+  status: Status?,
+}
+
+fn list(viewer: Viewer, filter: Filter, paging: Paging) -> Page<Entry> {
+  var rows = access.visible_journal(viewer)
+  if filter.denomination_id is some(id) { rows = rows.where("denomination_id = {id}") }
+  if filter.branch_id is some(id) {
+    rows = rows.where("branch_id = {id} or from_branch_id = {id}")
+  }
+
+  if filter.bank_id is some(id) { rows = rows.where("bank_id = {id}") }
+  if filter.kind is some(kind) { rows = rows.where("kind = {kind}") }
+  if filter.status is some(status) { rows = rows.where("status = {status}") }
+  db.page<Entry>(rows, "id desc", paging.page())
+}
