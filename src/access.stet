@@ -132,7 +132,10 @@ pub fn visible_vaults(viewer: Viewer) -> sql.Rows<Vaults> {
 pub type Journal {}
 Journal is tables.Shared { name = "movement" }
 
-pub fn whole_journal(_: Economist) -> sql.Rows<Journal> { Journal.rows().read_only() }
+// Every movement that counts, which is each one that isn't void.
+pub fn live_journal(_: Economist) -> sql.Rows<Journal> {
+  Journal.rows().where("status <> 'void'").read_only()
+}
 
 pub fn visible_journal(viewer: Viewer) -> sql.Rows<Journal> {
   id = viewer.branch_id else return Journal.rows().read_only()

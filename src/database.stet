@@ -125,5 +125,28 @@ pub Migrations is db.Schema {
         create index movement_by_status on movement (status, id)
         """,
     ),
+    db.step(
+      "add_voiding",
+      """
+        alter table movement
+          add column voided_by bigint references account,
+          add column voided_at timestamptz,
+          add constraint void_is_signed check ((status = 'void') = (voided_by is not null));
+        create index pending_by_vault on movement (denomination_id, branch_id)
+          where status = 'pending'
+        """,
+    ),
+    db_rules.always(
+      "pending_notes_are_held",
+      "vault",
+      """
+        (unsorted, in_transit) = (
+          select coalesce(sum(notes) filter (where kind = 'deposit'), 0),
+            coalesce(sum(notes) filter (where kind <> 'deposit'), 0)
+          from movement
+          where denomination_id = vault.denomination_id and branch_id = vault.branch_id
+            and status = 'pending')
+        """,
+    ),
   ]
 }

@@ -1,13 +1,16 @@
-// Looking through the movements that have been recorded.
-import server/db { Page }
+// Looking through the movements that have been recorded, and voiding mistakes.
+import server/db { Page, Tx }
 import server/http
 import server/verbs { Verbs }
-import ./access { Viewer }
+import ./access { Admin, Viewer }
 import ./ledger { Entry, Status }
 import ./movement { Kind }
 import ./wire { Paging }
 
-pub fn add_routes(edit router: http.Router<Text>) { router.read("GET /movements", list) }
+pub fn add_routes(edit router: http.Router<Text>) {
+  router.read("GET /movements", list)
+  router.change("POST /movements/:id/void", void_movement)
+}
 
 data Filter is http.Query {
   denomination_id: Int?,
@@ -28,4 +31,8 @@ fn list(viewer: Viewer, filter: Filter, paging: Paging) -> Page<Entry> {
   if filter.kind is some(kind) { rows = rows.where("kind = {kind}") }
   if filter.status is some(status) { rows = rows.where("status = {status}") }
   db.page<Entry>(rows, "id desc", paging.page())
+}
+
+fn void_movement(admin: Admin, edit tx: Tx, id: Int) -> Entry {
+  ledger.void(edit tx, access.account_id(http.caller_of_staff(admin)), id)
 }

@@ -1,6 +1,7 @@
 import keys
+import tasks
 import server/scenarios { TestClient }
-import ./scene { created, open_for_business, with_server }
+import ./scene { created, open_for_business, void, with_server }
 
 with scenarios
 with Keys, keys.KeyChecks = scene.secrets()
@@ -33,5 +34,55 @@ test "the journal can be narrowed, as to what's still to be sorted or received" 
     expect kinds(staff.eve, "bank_id=1") == ["sorting", "deposit"]
     expect kinds(staff.eve, "kind=deposit") == ["deposit"]
     expect kinds(staff.eve, "denomination_id=2").is_empty()
+  })
+}
+
+test "voiding every kind of movement, latest first, restores the books" {
+  with_server(() => {
+    staff = open_for_business()
+    before = staff.eve.get("/denominations/1/position").body
+    order_id = created(scene.place_order(staff.eve, 2027, batches: 1))
+    first = created(scene.print_notes(staff.eve, order_id, 1000))
+    _ = created(scene.receive(staff.bo, first))
+    _ = created(scene.ship(staff.bo, to_branch_id: 1, notes: 300))
+    _ = created(scene.issue(staff.bo, bundles: 7))
+    _ = created(scene.sort(staff.bo, created(scene.deposit(staff.bo, 90)), reusable: 50, worn: 40))
+    last = created(scene.destroy(staff.bo, 40))
+
+    for id in reverse first..last + 1 { expect void(id).int_at("voided_by") == 1 }
+    expect staff.eve.get("/denominations/1/position").body == before
+    expect staff.eve.get("/print-orders").int_at("items.0.printed") == 0
+    expect kinds(staff.eve, "status=void").size == 7
+  })
+}
+
+test "a movement that others depend on can't be voided" {
+  with_server(() => {
+    bo = open_for_business().bo
+    (deposit_id, spare_id) = (created(scene.deposit(bo, 100)), created(scene.deposit(bo, 100)))
+    sorting_id = created(scene.sort(bo, deposit_id, reusable: 100, worn: 0))
+    issue_id = created(scene.issue(bo, bundles: 1))
+    expect void(deposit_id).contains("settled")
+    expect void(sorting_id).contains("too_few_notes")
+    expect bo.post("/movements/{issue_id}/void", "").status() == 403
+
+    for id in [issue_id, sorting_id, spare_id] { expect void(id).status() == 200 }
+    expect scene.sort(bo, spare_id, reusable: 100, worn: 0).status() == 409
+    expect scene.sort(bo, deposit_id, reusable: 60, worn: 40).status() == 201
+  })
+}
+
+test "a deposit is voided once or sorted, even if all are tried at the same time" {
+  with_server(() => {
+    bo = open_for_business().bo
+    (id, _) = (created(scene.deposit(bo, 100)), created(scene.deposit(bo, 500)))
+    statuses = tasks.map_index(3, i => if i == 1 {
+      scene.sort(bo, id, 100, 0).status()
+    } else {
+      void(id).status()
+    })
+
+    expect statuses.count(status => status == 409) == 2
+    expect bo.get("/vaults").int_at("items.0.notes.unsorted") == 500
   })
 }

@@ -7,12 +7,16 @@ import server/db { Tx }
 import server/row
 import ./access
 import ./books { Books, Count, Place, TooFew, Vault }
-import ./movement { Movement }
+import ./movement { Kind, Movement }
 
 // A printing or a shipment is pending until it arrives, and a deposit until it's sorted.
-pub type Status = pending | done
+pub type Status = pending | done | void
 pub Status is Json
 pub Status is Row
+
+fn first_status(kind: Kind) -> Status {
+  if kind is :printing | :shipment | :deposit { :pending } else { :done }
+}
 
 pub data Entry is Json, Row {
   id: Int,
@@ -20,6 +24,8 @@ pub data Entry is Json, Row {
   movement: Movement,
   recorded_by: Int,
   recorded_at: Moment,
+  voided_by: Int?,
+  voided_at: Moment?,
 }
 
 data Supply is Row { id: Int, printed: Count, circulating: Count, destroyed: Count }
@@ -107,7 +113,7 @@ pub fn record(edit tx: Tx, account_id: Int, movement: Movement) -> Entry {
   after = movement.applied_to(before) catch too_few { fail refusal(too_few) }
   save_books(edit tx, movement.denomination_id, before, after)
 
-  status: Status = if movement.kind is :printing | :shipment | :deposit { :pending } else { :done }
+  status = first_status(movement.kind)
   row.required(tx.execute_one<Entry>("""
     insert into {access.journal_for_ledger()}
       (status, kind, denomination_id, day, notes, branch_id, from_branch_id, bank_id, worn,
@@ -116,5 +122,37 @@ pub fn record(edit tx: Tx, account_id: Int, movement: Movement) -> Entry {
       {movement.branch_id}, {movement.from_branch_id}, {movement.bank_id}, {movement.worn},
       {movement.settles_id}, {movement.order_id}, {account_id})
     returning *
+    """))
+}
+
+// Undoes a movement that was recorded by mistake. It stays in the journal, but counts for nothing.
+pub fn void(edit tx: Tx, account_id: Int, id: Int) -> Entry {
+  movement = read_entry(edit tx, id).movement
+  lock(edit tx, movement.denomination_id)
+
+  // The status may have changed while this waited for the lock.
+  status = read_entry(edit tx, id).status
+  if status == :void {
+    fail error.conflict("It's already void.", code: "already_void")
+  }
+
+  if status != first_status(movement.kind) {
+    fail error.conflict("Void its sorting or its arrival first.", code: "settled")
+  }
+
+  before = read_books(edit tx, movement.denomination_id)
+  after = movement.undone_from(before) catch too_few { fail refusal(too_few) }
+  save_books(edit tx, movement.denomination_id, before, after)
+
+  if movement.settles_id is some(settled_id) {
+    tx.execute(
+      "update {access.journal_for_ledger()} set status = 'pending' where id = {settled_id}"
+    )
+  }
+
+  row.required(tx.execute_one<Entry>("""
+    update {access.journal_for_ledger()}
+    set status = 'void', voided_by = {account_id}, voided_at = now()
+    where id = {id} returning *
     """))
 }

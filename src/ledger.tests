@@ -13,6 +13,7 @@ test "the database refuses books that don't balance" {
       expect db.transaction(tx => tx.execute("update vault set ready = ready + 1")) fails _
       expect db.transaction(tx => tx.execute("update supply set destroyed = 1")) fails _
       expect db.transaction(tx => tx.execute("update vault set ready = -1, worn = 2001")) fails _
+      expect db.transaction(tx => tx.execute("update vault set ready = 0, unsorted = 2000")) fails _
       db.transaction(tx => tx.execute("update vault set ready = 1999, worn = 1"))
     }
   })

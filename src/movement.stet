@@ -61,6 +61,13 @@ fn Movement.transfers(self) -> List<Transfer> {
 }
 
 pub fn Movement.applied_to(self, before: Books) -> Books {
+  claim every place: Place {
+    if succeeds {
+      result.held(place)
+        == before.held(place) + @transfers().sum(transfer => books.gain(transfer, place))
+    }
+  }
+
   // An issue succeeds just when the vault has enough ready notes, whatever else it holds.
   claim if @kind == :issue and @branch_id is some(branch) {
     succeeds == (@notes <= before.vault(branch).ready)
@@ -91,5 +98,19 @@ pub fn Movement.applied_to(self, before: Books) -> Books {
 
   var after = copy before
   for transfer in @transfers() { after.apply(transfer) }
+  after
+}
+
+// Puts the notes back where they came from, or fails if they've since moved on.
+pub fn Movement.undone_from(self, before: Books) -> Books {
+  claim every place: Place {
+    if succeeds {
+      result.held(place)
+        == before.held(place) - @transfers().sum(transfer => books.gain(transfer, place))
+    }
+  }
+
+  var after = copy before
+  for transfer in @transfers() { after.apply(transfer.reversed()) }
   after
 }

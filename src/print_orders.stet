@@ -35,7 +35,7 @@ data PrintOrder is Json, Row {
 fn orders(economist: Economist) -> sql.Rows<PrintOrder> {
   """
     select id, denomination_id, year, notes, is_canceled,
-      (select coalesce(sum(movement.notes), 0)::bigint from {access.whole_journal(economist)}
+      (select coalesce(sum(movement.notes), 0)::bigint from {access.live_journal(economist)}
        where movement.order_id = print_order.id) as printed
     from {access.print_orders(economist)}
     """

@@ -115,3 +115,5 @@ pub fn print_notes(economist: TestClient, order_id: Int, notes: Int) -> Reply {
   body = json.object().put("order_id", order_id).put("to_branch_id", 2).put("notes", notes)
   economist.post("/printings", body.finish())
 }
+
+pub fn void(movement_id: Int) -> Reply { admin().post("/movements/{movement_id}/void", "") }
