@@ -148,5 +148,17 @@ pub Migrations is db.Schema {
             and status = 'pending')
         """,
     ),
+    db.step(
+      "add_circulation_change",
+      """
+        alter table movement add column circulation_change bigint not null generated always as (
+          case
+            when kind = 'issue' or (kind = 'opening' and branch_id is null) then notes
+            when kind = 'deposit' then -notes
+            else 0
+          end) stored;
+        create index movement_by_day on movement (denomination_id, day)
+        """,
+    ),
   ]
 }

@@ -52,7 +52,33 @@ fn lock(edit tx: Tx, denomination_id: Int) {
   }
 }
 
-fn save_books(edit tx: Tx, denomination_id: Int, before: Books, after: Books) {
+// A change that's dated in the past alters what was circulating on each day since. The forecasts
+// read those figures, so they have to stay possible.
+fn check_past_circulation(edit tx: Tx, movement: Movement, circulating: Count) {
+  impossible = tx.one<Int>("""
+    select at_start::bigint from (
+      select day, {circulating} - sum(sum(circulation_change)) over (order by day desc) as at_start
+      from {access.journal_for_ledger()}
+      where denomination_id = {movement.denomination_id} and day > {movement.day}
+        and status <> 'void'
+      group by day) days
+    where at_start not between 0 and {books.max_notes} order by day limit 1
+    """)
+
+  if impossible is some(notes) {
+    fail error.conflict(
+      "That would leave {notes} notes in circulation on an earlier day.",
+      code: "impossible_history",
+    )
+  }
+}
+
+fn save_books(edit tx: Tx, movement: Movement, before: Books, after: Books) {
+  if after.circulating != before.circulating {
+    check_past_circulation(edit tx, movement, after.circulating)
+  }
+
+  denomination_id = movement.denomination_id
   tx.execute("""
     update {access.supplies_for_ledger()}
     set printed = {after.printed}, circulating = {after.circulating}, destroyed = {after.destroyed}
@@ -111,7 +137,7 @@ pub fn record(edit tx: Tx, account_id: Int, movement: Movement) -> Entry {
 
   before = read_books(edit tx, movement.denomination_id)
   after = movement.applied_to(before) catch too_few { fail refusal(too_few) }
-  save_books(edit tx, movement.denomination_id, before, after)
+  save_books(edit tx, movement, before, after)
 
   status = first_status(movement.kind)
   row.required(tx.execute_one<Entry>("""
@@ -142,7 +168,7 @@ pub fn void(edit tx: Tx, account_id: Int, id: Int) -> Entry {
 
   before = read_books(edit tx, movement.denomination_id)
   after = movement.undone_from(before) catch too_few { fail refusal(too_few) }
-  save_books(edit tx, movement.denomination_id, before, after)
+  save_books(edit tx, movement, before, after)
 
   if movement.settles_id is some(settled_id) {
     tx.execute(
