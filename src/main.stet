@@ -14,6 +14,7 @@ import ./counter
 import ./database
 import ./denominations
 import ./directory
+import ./forecasts
 import ./journal
 import ./positions
 import ./print_orders
@@ -28,6 +29,7 @@ fn add_routes(edit router: http.Router<Text>) {
   shipments.add_routes(edit router)
   print_orders.add_routes(edit router)
   journal.add_routes(edit router)
+  forecasts.add_routes(edit router)
   router.health("/healthz", () => true)
 }
 

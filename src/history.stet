@@ -1,0 +1,60 @@
+// A denomination's last year, worked out from the journal.
+import sql { Row }
+import time { Date }
+import server/db { Tx }
+import ./access { Economist }
+import ./books { Count }
+import ./life
+
+pub data History {
+  first_day: Date,
+  circulation: List<Count>,  // at the end of each day from `first_day`, and so far today
+  destroyed: Count,
+}
+
+data DayTotals is Row { day: Date, circulation_change: Int, destroyed: Count }
+
+pub fn days_after(day: Date, days: Int) -> Date {
+  day.plus_days(days) else panic("today is years away from the ends of the calendar")
+}
+
+pub fn read(
+  edit tx: Tx,
+  economist: Economist,
+  denomination_id: Int,
+  circulating: Count,
+  today: Date,
+) -> History {
+  journal = access.live_journal(economist).where("denomination_id = {denomination_id}")
+
+  // Before its opening balance, the journal doesn't know what was circulating.
+  opened_on = tx.one<Date>("""
+    select day from {journal} where kind = 'opening' and status = 'done' and branch_id is null
+    """)
+  year_start = days_after(today, 1 - life.window_days)
+  since = max(year_start, opened_on else year_start)
+
+  totals = tx.all<DayTotals>("""
+    select day, sum(circulation_change)::bigint as circulation_change,
+      coalesce(sum(notes) filter (where kind = 'destruction'), 0)::bigint as destroyed
+    from {journal} where day >= {since} group by day
+    """)
+  replay(totals, circulating, since, today)
+}
+
+// The history begins when notes first circulate, so that a new denomination's is short.
+fn replay(totals: [DayTotals], circulating: Count, since: Date, today: Date) -> History {
+  by_day = Map.of(totals, each_day => (each_day.day, each_day))
+  var level = circulating - totals.sum(each_day => each_day.circulation_change)
+  var circulation = List<Count>(), destroyed = 0
+  for day in since.through(today) {
+    if by_day.get(day) is some(found) {
+      level += found.circulation_change
+      destroyed += found.destroyed
+    }
+
+    if level > 0 or not circulation.is_empty() { circulation.push(level) }
+  }
+
+  History { first_day: days_after(today, 1 - circulation.size), circulation, destroyed }
+}
