@@ -5,6 +5,9 @@ import ./books { Quantity }
 
 pub type Percent = Decimal(1)
 
+// 100%, in a Percent's `units`.
+pub const whole = 1000
+
 pub type Margin = Percent where 0 <= it <= 500
 pub type Growth = Percent where -50 <= it <= 500
 pub type AssumedLife = Int where 1 <= it <= 36_500

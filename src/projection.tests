@@ -1,0 +1,35 @@
+fn on(text: Str) -> Date { Date.parse(text) else panic("that's a date") }
+
+fn season(first_day: Str, last_day: Str, uplift_percent: Margin) -> Season {
+  Season { first_day: on(first_day), last_day: on(last_day), uplift_percent }
+}
+
+// Circulation has risen from 1,000 to 1,300 over the three days to 21 December.
+fn outlook_with(seasons: [Season]) -> Outlook {
+  past = History { first_day: on("2027-12-19"), circulation: [1000, 1100, 1300], destroyed: 0 }
+  outlook(1300, past, seasons, on("2027-12-21"))
+}
+
+expect level(1000, growth: 10, days_ahead: 365, uplift: 20) == 1320
+expect level(1000, growth: 10, days_ahead: 1, uplift: 0) == 1001
+expect level(1000, growth: -50, days_ahead: 730, uplift: 0) == 0
+expect level(books.max_notes, growth: 500, days_ahead: 730, uplift: 500) == 66 * books.max_notes
+
+test "a season includes both its ends, and the higher of two applies" {
+  seasons = [season("2027-12-23", "2027-12-23", 50), season("2027-12-22", "2027-12-24", 10)]
+  expect outlook_with(seasons).levels(0)[..5] == [1300, 1430, 1950, 1430, 1300]
+}
+
+test "a holiday that's under way isn't counted twice, or below what's out" {
+  expect outlook_with([season("2027-12-20", "2027-12-22", 20)]).levels(0)[..3] == [1300, 1200, 1000]
+}
+
+test "with no ordinary day on record, today's circulation is the baseline" {
+  expect outlook_with([season("2000-01-01", "9999-12-31", 20)]).baseline == 1300
+}
+
+test "the outlook runs through the end of next year" {
+  (today, days) = each((on("2027-01-01"), 731), (on("2028-01-01"), 731), (on("2028-12-31"), 366))
+  past = History { first_day: today, circulation: [], destroyed: 0 }
+  expect outlook(0, past, [], today).levels(5).size == days
+}
