@@ -113,6 +113,11 @@ pub fn denominations_to_edit(_: Economist) -> sql.Writable<Denominations, sql.Ev
   Denominations.rows()
 }
 
+pub type Holidays {}
+Holidays is tables.Shared { name = "holiday" }
+
+pub fn holidays(_: Economist) -> sql.Writable<Holidays, sql.Everyone> { Holidays.rows() }
+
 pub type PrintOrders {}
 PrintOrders is tables.Shared { name = "print_order" }
 

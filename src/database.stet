@@ -160,5 +160,17 @@ pub Migrations is db.Schema {
         create index movement_by_day on movement (denomination_id, day)
         """,
     ),
+    db.step(
+      "create_holiday",
+      """
+        create table holiday (
+          id bigserial primary key,
+          name text not null,
+          denomination_id bigint references denomination,
+          first_day date not null,
+          last_day date not null check (last_day >= first_day),
+          uplift_percent numeric(4, 1) not null)
+        """,
+    ),
   ]
 }

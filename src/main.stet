@@ -15,6 +15,7 @@ import ./database
 import ./denominations
 import ./directory
 import ./forecasts
+import ./holidays
 import ./journal
 import ./positions
 import ./print_orders
@@ -30,6 +31,7 @@ fn add_routes(edit router: http.Router<Text>) {
   print_orders.add_routes(edit router)
   journal.add_routes(edit router)
   forecasts.add_routes(edit router)
+  holidays.add_routes(edit router)
   router.health("/healthz", () => true)
 }
 

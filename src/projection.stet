@@ -1,5 +1,4 @@
 // How many notes will be in circulation on each day from today through the end of next year.
-import json { Json }
 import sql { Row }
 import time { Date }
 import ./books { Count }
@@ -8,7 +7,6 @@ import ./policy { Growth, Margin }
 
 // Days on which circulation stands above its ordinary level.
 pub data Season { first_day: Date, last_day: Date, uplift_percent: Margin }
-pub Season is Json
 pub Season is Row
 
 fn Season.covers(self, day: Date) -> Bool { @first_day <= day <= @last_day }

@@ -117,3 +117,19 @@ pub fn print_notes(economist: TestClient, order_id: Int, notes: Int) -> Reply {
 }
 
 pub fn void(movement_id: Int) -> Reply { admin().post("/movements/{movement_id}/void", "") }
+
+pub fn add_holiday(
+  economist: TestClient,
+  from: Str,
+  through: Str,
+  percent: Int,
+  denomination_id: Int? = none,
+) -> Reply {
+  body = json.object()
+    .put("name", "Festival")
+    .put("denomination_id", denomination_id)
+    .put("first_day", from)
+    .put("last_day", through)
+    .put("uplift_percent", percent)
+  economist.post("/holidays", body.finish())
+}

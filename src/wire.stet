@@ -15,11 +15,16 @@ pub type Paging = owned.Wanted<100>
 
 pub fn today() -> Date { time.date(Clock.now()) }
 
+// This catches a mistyped year, and the year 0, which Postgres doesn't have.
+pub fn check_day(day: Date) {
+  if day.year < 1900 { fail error.bad_request("That day is before 1900.") }
+}
+
 // A movement may be recorded late, but not early.
 pub fn day_or_today(sent: Date?) -> Date {
   day = sent else return today()
   if day > today() { fail error.bad_request("That day hasn't come yet.") }
-  if day.year < 1900 { fail error.bad_request("That day is before 1900.") }
+  check_day(day)
   day
 }
 
