@@ -17,7 +17,7 @@ pub fn add_routes(edit router: http.Router<Text>) {
   router.change("PATCH /denominations/:id/policy", change_policy)
 }
 
-type Money = Decimal(2)
+pub type Money = Decimal(2)
 pub type FaceValue = Money where 0 < it <= 1_000_000_000_000
 
 data NewDenomination is Json { face_value: FaceValue, bundle_size: Quantity, policy: Policy }
@@ -32,6 +32,10 @@ pub data Denomination is Json, Row {
 pub fn find(edit tx: Tx, id: Int) -> Denomination {
   tx.find<Denomination>(access.denominations(), id)
     else fail error.not_found("There's no such denomination.")
+}
+
+pub fn all(edit tx: Tx) -> List<Denomination> {
+  tx.all<Denomination>("select * from {access.denominations()} order by face_value")
 }
 
 fn add(economist: Economist, edit tx: Tx, new: NewDenomination) -> Created<Denomination> {

@@ -1,16 +1,23 @@
 // The economists' reports. Each reads one snapshot of the database, and saves nothing.
+import json { Json }
+import time { Date }
 import server/db { Tx }
 import server/http
 import server/verbs { Verbs }
 import ./access { Economist }
-import ./denominations
+import ./denominations { Denomination, FaceValue }
 import ./history
+import ./holidays
 import ./ledger
 import ./life { Life }
+import ./print_orders
+import ./projection
+import ./proposal { Proposal }
 import ./wire
 
 pub fn add_routes(edit router: http.Router<Text>) {
   router.query("GET /denominations/:id/life", show_life)
+  router.query("GET /proposal", show_proposal)
 }
 
 fn show_life(economist: Economist, edit tx: Tx, id: Int) -> Life {
@@ -18,4 +25,51 @@ fn show_life(economist: Economist, edit tx: Tx, id: Int) -> Life {
   circulating = ledger.read_books(edit tx, id).circulating
   past = history.read(edit tx, economist, id, circulating, wire.today())
   life.estimate(past.circulation, past.destroyed, policy.assumed_life_days)
+}
+
+data ProposalLine {
+  denomination_id: Int,
+  face_value: FaceValue,
+  life: Life,
+  peak_day: Date,
+  order: Proposal,
+}
+
+data YearProposal is Json { year: Int, items: List<ProposalLine> }
+
+fn show_proposal(economist: Economist, edit tx: Tx) -> YearProposal {
+  today = wire.today()
+  var items = List<ProposalLine>()
+  for denomination in denominations.all(edit tx) {
+    items.push(propose_for(edit tx, economist, denomination, today))
+  }
+
+  YearProposal { year: today.year + 1, items }
+}
+
+fn propose_for(
+  edit tx: Tx,
+  economist: Economist,
+  denomination: Denomination,
+  today: Date,
+) -> ProposalLine {
+  (id, policy) = (denomination.id, denomination.policy)
+  books = ledger.read_books(edit tx, id)
+  past = history.read(edit tx, economist, id, books.circulating, today)
+  seasons = holidays.seasons_of(edit tx, economist, id)
+  on_order = print_orders.outstanding(edit tx, economist, id, today.year + 1)
+
+  estimate = life.estimate(past.circulation, past.destroyed, policy.assumed_life_days)
+  outlook = projection.outlook(books.circulating, past, seasons, today)
+  levels = outlook.levels(policy.yearly_growth_percent)
+  order = proposal.propose(books, on_order, levels, estimate.days, policy)
+  days_to_peak = levels.find(order.needed.peak) else panic("the peak is one of the levels")
+
+  ProposalLine {
+    denomination_id: id,
+    face_value: denomination.face_value,
+    life: estimate,
+    peak_day: history.days_after(today, days_to_peak),
+    order,
+  }
 }

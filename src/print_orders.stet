@@ -41,6 +41,14 @@ fn orders(economist: Economist) -> sql.Rows<PrintOrder> {
     """
 }
 
+// Returns how many notes the printer still owes for `year` and the years before it.
+pub fn outstanding(edit tx: Tx, economist: Economist, denomination_id: Int, year: Int) -> Size {
+  row.required(tx.one<Size>("""
+    select coalesce(sum(notes - printed), 0)::bigint from {orders(economist)} placed
+    where denomination_id = {denomination_id} and year <= {year} and not is_canceled
+    """))
+}
+
 fn list(economist: Economist, paging: Paging) -> Page<PrintOrder> {
   db.page<PrintOrder>(orders(economist), "id", paging.page())
 }
