@@ -5,6 +5,7 @@ import server/db { Tx }
 import server/http
 import server/verbs { Verbs }
 import ./access { Economist }
+import ./books { Vault }
 import ./denominations { Denomination, FaceValue }
 import ./history
 import ./holidays
@@ -13,11 +14,13 @@ import ./life { Life }
 import ./print_orders
 import ./projection
 import ./proposal { Proposal }
+import ./shortage
 import ./wire
 
 pub fn add_routes(edit router: http.Router<Text>) {
   router.query("GET /denominations/:id/life", show_life)
   router.query("GET /proposal", show_proposal)
+  router.query("GET /shortages", list_shortages)
 }
 
 fn show_life(economist: Economist, edit tx: Tx, id: Int) -> Life {
@@ -72,4 +75,54 @@ fn propose_for(
     peak_day: history.days_after(today, days_to_peak),
     order,
   }
+}
+
+data Shortage {
+  short_on: Date,
+  branch_id: Int,
+  branch: Text,
+  denomination_id: Int,
+  face_value: FaceValue,
+  notes: Vault,
+}
+
+data Shortages is Json { items: List<Shortage> }
+
+fn list_shortages(economist: Economist, edit tx: Tx) -> Shortages {
+  today = wire.today()
+  var items = List<Shortage>()
+  for denomination in denominations.all(edit tx) {
+    items.append(shortages_of(edit tx, economist, denomination, today))
+  }
+
+  items.sort_by(item => (item.short_on, item.branch_id))
+  Shortages { items }
+}
+
+fn shortages_of(
+  edit tx: Tx,
+  economist: Economist,
+  denomination: Denomination,
+  today: Date,
+) -> List<Shortage> {
+  id = denomination.id
+  books = ledger.read_books(edit tx, id)
+  past = history.read(edit tx, economist, id, books.circulating, today)
+  seasons = holidays.seasons_of(edit tx, economist, id)
+  branches = history.turnovers(edit tx, economist, id, today)
+
+  outlook = projection.outlook(books.circulating, past, seasons, today)
+  issued_by_all = branches.sum(branch => Int(branch.turnover.issued))
+  branches.filter_map(branch => {
+    vault = books.vault(branch.id)
+    days = try shortage.days_until_short(vault.ready, branch.turnover, issued_by_all, outlook)
+    Shortage {
+      short_on: history.days_after(today, days),
+      branch_id: branch.id,
+      branch: branch.name,
+      denomination_id: id,
+      face_value: denomination.face_value,
+      notes: vault,
+    }
+  })
 }

@@ -92,3 +92,45 @@ test "each denomination has its own growth and holidays" {
     expect reply.int_at("items.1.order.needed.peak") == 600
   })
 }
+
+fn shortages(economist: TestClient) -> List<Text> {
+  reply = economist.get("/shortages")
+  List.filled_by(reply.int_at("items.size"), i => {
+    reply.text_at("items.{i}.branch") + " " + reply.text_at("items.{i}.short_on")
+  })
+}
+
+test "vaults are ranked by when their ready notes run out" {
+  with_server(() => {
+    staff = open_for_business()
+    expect shortages(staff.eve).is_empty()
+
+    // Each has issued 100 notes in 10 days. That leaves 1,700 at North, and 100 at South.
+    _ = created(scene.receive(staff.bo, created(scene.ship(staff.ann, 2, notes: 200))))
+    for cashier in [staff.ann, staff.bo] { _ = created(scene.issue(cashier, 1, day: "2027-02-20")) }
+    expect shortages(staff.eve) == ["South 2027-03-12", "North 2027-08-19"]
+
+    // Notes that are unsorted or in transit don't help South.
+    _ = created(scene.deposit(staff.bo, 5000))
+    shipment_id = created(scene.ship(staff.ann, 2, notes: 1000))
+    expect shortages(staff.eve) == ["South 2027-03-12", "North 2027-05-11"]
+
+    _ = created(scene.receive(staff.bo, shipment_id))
+    expect shortages(staff.eve) == ["North 2027-05-11", "South 2027-06-20"]
+
+    // This draws 500 more notes from each, which only South has.
+    _ = created(scene.add_holiday(staff.eve, "2027-04-01", "2027-04-05", percent: 20))
+    expect shortages(staff.eve) == ["North 2027-04-01", "South 2027-06-20"]
+  })
+}
+
+test "a vault lasts longer for the reusable notes that it sorts, but not the worn ones" {
+  with_server(() => {
+    staff = open_for_business()
+    _ = created(scene.issue(staff.ann, bundles: 20, day: "2027-02-20"))
+    _ = created(scene.sort(staff.ann, created(scene.deposit(staff.ann, 3000)), 1000, worn: 2000))
+
+    // It has 1,000 ready, pays out 200 a day, and gets 100 back from the second day.
+    expect shortages(staff.eve) == ["North 2027-03-11"]
+  })
+}

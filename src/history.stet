@@ -5,6 +5,7 @@ import server/db { Tx }
 import ./access { Economist }
 import ./books { Count }
 import ./life
+import ./shortage { Turnover }
 
 pub data History {
   first_day: Date,
@@ -17,6 +18,8 @@ data DayTotals is Row { day: Date, circulation_change: Int, destroyed: Count }
 pub fn days_after(day: Date, days: Int) -> Date {
   day.plus_days(days) else panic("today is years away from the ends of the calendar")
 }
+
+fn window_start(today: Date) -> Date { days_after(today, 1 - life.window_days) }
 
 pub fn read(
   edit tx: Tx,
@@ -31,7 +34,7 @@ pub fn read(
   opened_on = tx.one<Date>("""
     select day from {journal} where kind = 'opening' and status = 'done' and branch_id is null
     """)
-  year_start = days_after(today, 1 - life.window_days)
+  year_start = window_start(today)
   since = max(year_start, opened_on else year_start)
 
   totals = tx.all<DayTotals>("""
@@ -57,4 +60,27 @@ fn replay(totals: [DayTotals], circulating: Count, since: Date, today: Date) -> 
   }
 
   History { first_day: days_after(today, 1 - circulation.size), circulation, destroyed }
+}
+
+pub data BranchTurnover is Row { id: Int, name: Text, turnover: Turnover }
+
+// Each vault's days run from its first issue or sorting in the last year, so that a new branch's
+// rates aren't spread over the time before it opened.
+pub fn turnovers(
+  edit tx: Tx,
+  economist: Economist,
+  denomination_id: Int,
+  today: Date,
+) -> List<BranchTurnover> {
+  tx.all<BranchTurnover>("""
+    select branch.id, branch.name, days, issued, reusable from (
+      select branch_id, {today}::date - min(day) + 1 as days,
+        coalesce(sum(notes) filter (where kind = 'issue'), 0)::bigint as issued,
+        coalesce(sum(notes - worn) filter (where kind = 'sorting'), 0)::bigint as reusable
+      from {access.live_journal(economist)}
+      where denomination_id = {denomination_id} and kind in ('issue', 'sorting')
+        and day between {window_start(today)} and {today}
+      group by branch_id) totals
+    join {access.branches()} on branch.id = totals.branch_id
+    """)
 }
