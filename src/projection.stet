@@ -60,6 +60,9 @@ pub type Level = Int where 0 <= it <= 66 * books.max_notes
 pub fn level(baseline: Count, growth: Growth, days_ahead: Int, uplift: Margin) -> Level {
   require 0 <= days_ahead < max_days
 
+  // Unless circulation is expected to fall, a holiday gets at least its whole uplift.
+  claim if growth >= 0 { result * 1000 >= baseline * (1000 + uplift.units) }
+
   trend = 365 * policy.whole + growth.units * days_ahead
   season = policy.whole + uplift.units
   baseline.mul_div(trend * season, 365 * policy.whole * policy.whole, :ceiling)
@@ -67,6 +70,9 @@ pub fn level(baseline: Count, growth: Growth, days_ahead: Int, uplift: Margin) -
 }
 
 pub fn Outlook.levels(self, growth: Growth) -> List<Level> {
+  // Nobody plans for fewer notes than are already out.
+  claim result.size == @uplifts.size and result[0] >= @circulating
+
   var levels = List.filled_by(@uplifts.size, day => level(@baseline, growth, day, @uplifts[day]))
 
   // A holiday may have drawn out more notes than was expected.

@@ -5,7 +5,7 @@ import ./life
 import ./policy { Policy }
 import ./projection { Level }
 
-pub data Needed { peak: Int, reserve: Int, wear: Int }
+pub data Needed { peak: Level, reserve: Int, wear: Int }
 pub data Available { in_circulation: Int, ready: Int, in_transit: Int, on_order: Int }
 pub data Proposal { needed: Needed, available: Available, batches: Int, notes: Int }
 pub Proposal is Json
