@@ -1,0 +1,65 @@
+import server/scenarios { TestClient, anonymous }
+import ./scene { open_for_business, with_server }
+
+with scenarios
+with Keys, keys.KeyChecks = scene.secrets()
+
+const for_cashiers: List<Text> = [
+  "POST /issues", "POST /deposits", "POST /sortings", "POST /destructions", "POST /shipments",
+  "POST /arrivals",
+]
+
+const for_economists: List<Text> = [
+  "POST /denominations",
+  "PATCH /denominations/1/policy",
+  "GET /denominations/1/position",
+  "GET /denominations/1/life",
+  "POST /openings",
+  "POST /holidays",
+  "GET /holidays",
+  "DELETE /holidays/1",
+  "POST /print-orders",
+  "GET /print-orders",
+  "POST /print-orders/1/cancel",
+  "POST /printings",
+  "GET /proposal",
+  "GET /shortages",
+]
+
+const for_admins: List<Text> = [
+  "POST /accounts",
+  "GET /accounts",
+  "POST /accounts/2/token",
+  "DELETE /accounts/2/token",
+  "POST /branches",
+  "POST /banks",
+  "POST /movements/1/void",
+]
+
+const for_everyone: List<Text> = [
+  "GET /branches", "GET /banks", "GET /denominations", "GET /vaults", "GET /movements",
+]
+
+fn status_of(client: TestClient, route: Str) -> Int {
+  reply = match route.words().list() {
+    ["GET", path] => client.get(path)
+    ["POST", path] => client.post(path, `{}`)
+    ["PATCH", path] => client.patch(path, `{}`)
+    ["DELETE", path] => client.delete(path)
+    else => panic("that's not a route")
+  }
+
+  reply.status()
+}
+
+test "each route refuses strangers, and the roles that it isn't for" {
+  with_server(() => {
+    staff = open_for_business()
+    for route in for_economists + for_admins { expect status_of(staff.ann, route) == 403 }
+    for route in for_cashiers + for_admins { expect status_of(staff.eve, route) == 403 }
+    for route in for_cashiers { expect status_of(scene.admin(), route) == 403 }
+    for route in for_cashiers + for_economists + for_admins + for_everyone {
+      expect status_of(anonymous(), route) == 401
+    }
+  })
+}
