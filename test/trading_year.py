@@ -1,0 +1,196 @@
+#!/usr/bin/env python3
+"""Runs a year of trading through two copies of the built server, with cashiers working at once.
+
+The reports are compared with a plain model of what README.md says, in exact fractions.
+"""
+import json
+import os
+import random
+import subprocess
+import time
+import urllib.error
+import urllib.request
+from concurrent.futures import ThreadPoolExecutor
+from datetime import date, datetime, timedelta, timezone
+from fractions import Fraction
+from math import ceil
+
+ADMIN = "an admin token for this script"
+PORTS = [int(os.environ["PORT"]), int(os.environ["PORT"]) + 1]
+BRANCHES, IN_CIRCULATION, IN_EACH_VAULT, BUNDLE, BATCH = 4, 5_000_000, 900_000, 100, 250_000
+MAX_NOTES = 10**12
+
+
+def call(token, path, body=None):
+    request = urllib.request.Request(
+        f"http://127.0.0.1:{random.choice(PORTS)}{path}",
+        data=None if body is None else json.dumps(body, default=str).encode(),
+        headers={"Authorization": f"Bearer {token}", "Content-Type": "application/json"},
+    )
+    try:
+        with urllib.request.urlopen(request, timeout=60) as reply:
+            return json.load(reply)
+    except urllib.error.HTTPError as refusal:
+        raise AssertionError(f"{path} {body}: {refusal.code} {refusal.read()}") from None
+
+
+def post(token, path, **body):
+    return call(token, path, body)["id"]
+
+
+def expect_equal(found, wanted):
+    assert found == wanted, f"found {found}, wanted {wanted}"
+
+
+def wait_until_up(port):
+    for _ in range(600):
+        try:
+            return urllib.request.urlopen(f"http://127.0.0.1:{port}/healthz", timeout=5).close()
+        except OSError:
+            time.sleep(0.1)
+    raise AssertionError("the server didn't start")
+
+
+def utc_today():
+    return datetime.now(timezone.utc).date()
+
+
+def trade(number, days):
+    """Opens a branch, and returns its id and its (day, issued, reusable, worn) for each day."""
+    rng = random.Random(number)
+    branch = post(ADMIN, "/branches", name=f"Branch {number}")
+    account = post(ADMIN, "/accounts", name=f"Cashier {number}", role="cashier", branch_id=branch)
+    cashier = call(ADMIN, f"/accounts/{account}/token", {})["token"]
+    post(ADMIN, "/openings", denomination_id=1, branch_id=branch, notes=IN_EACH_VAULT, day=days[0])
+
+    log = []
+    for day in days:
+        bundles = rng.randint(90, 110) + 3 * number
+        reusable, worn = rng.randint(5000, 7000), rng.randint(3000, 5000)
+        post(cashier, "/issues", denomination_id=1, bank_id=1, bundles=bundles, day=day)
+        deposit = post(
+            cashier, "/deposits", denomination_id=1, bank_id=1, notes=reusable + worn, day=day
+        )
+        post(cashier, "/sortings", deposit_id=deposit, reusable=reusable, worn=worn, day=day)
+        post(cashier, "/destructions", denomination_id=1, notes=worn, day=day)
+        log.append((day, bundles * BUNDLE, reusable, worn))
+    return branch, log
+
+
+def circulating_on(day, log):
+    return IN_CIRCULATION + sum(out - back - worn for on, out, back, worn in log if on <= day)
+
+
+def drawn_down(log):
+    return sum(out - back for _, out, back, _ in log)
+
+
+def last_year(log, today):
+    return [entry for entry in log if (today - entry[0]).days < 365]
+
+
+def model_order(log, today, holiday):
+    note_days = sum(circulating_on(today - timedelta(ago), log) for ago in range(365))
+    life = note_days // sum(worn for *_, worn in last_year(log, today))
+    circulating = circulating_on(today, log)
+    levels = [
+        ceil(
+            circulating
+            * (1 + Fraction(35, 1000) * Fraction(ahead, 365))
+            * (Fraction(5, 4) if today + timedelta(ahead) == holiday else 1)
+        )
+        for ahead in range((date(today.year + 1, 12, 31) - today).days + 1)
+    ]
+    needed = {
+        "peak": max(levels),
+        "reserve": ceil(Fraction(max(levels), 8)),
+        "wear": ceil(Fraction(sum(levels), life)),
+    }
+    ready = BRANCHES * IN_EACH_VAULT - drawn_down(log)
+    batches = 0
+    while circulating + ready + batches * BATCH < sum(needed.values()):
+        batches += 1
+    available = {"in_circulation": circulating, "ready": ready, "in_transit": 0, "on_order": 0}
+    return {"needed": needed, "available": available, "batches": batches, "notes": batches * BATCH}
+
+
+def model_short_day(own_log, log, today, holiday):
+    recent = last_year(own_log, today)
+    days = (today - recent[0][0]).days + 1
+    issued = sum(out for _, out, _, _ in recent)
+    share = Fraction(issued, sum(out for _, out, _, _ in last_year(log, today)))
+    for_holiday = ceil(share * ceil(Fraction(circulating_on(today, log), 4)))
+
+    ready, day = IN_EACH_VAULT - drawn_down(own_log), today
+    while True:
+        day += timedelta(1)
+        ready -= Fraction(issued, days)
+        if ready < (for_holiday if day == holiday else 0):
+            return str(day)
+        ready += Fraction(sum(back for _, _, back, _ in recent), days)
+
+
+def check_a_year():
+    days = [utc_today() - timedelta(ago) for ago in range(400, -1, -4)]
+    holiday = utc_today() + timedelta(150)
+    policy = dict(
+        batch_size=BATCH, reserve_percent=12.5, yearly_growth_percent=3.5, assumed_life_days=500
+    )
+    post(ADMIN, "/banks", name="Harbour")
+    post(ADMIN, "/denominations", face_value=10, bundle_size=BUNDLE, policy=policy)
+    post(ADMIN, "/openings", denomination_id=1, notes=IN_CIRCULATION, day=days[0])
+    post(ADMIN, "/holidays", name="Fair", first_day=holiday, last_day=holiday, uplift_percent=25)
+    with ThreadPoolExecutor(BRANCHES) as pool:
+        logs = dict(pool.map(lambda number: trade(number, days), range(BRANCHES)))
+    log = sum(logs.values(), [])
+
+    today = None
+    while today != utc_today():  # If midnight passes, ask again.
+        today = utc_today()
+        proposal, shortages = call(ADMIN, "/proposal"), call(ADMIN, "/shortages")
+
+    expect_equal(call(ADMIN, "/denominations/1/position"), {
+        "printed": IN_CIRCULATION + BRANCHES * IN_EACH_VAULT,
+        "in_vaults": dict(ready=BRANCHES * IN_EACH_VAULT - drawn_down(log), unsorted=0, worn=0),
+        "in_transit": 0,
+        "in_circulation": circulating_on(today, log),
+        "destroyed": sum(worn for *_, worn in log),
+    })
+    expect_equal(proposal["items"][0]["order"], model_order(log, today, holiday))
+    expect_equal(
+        [(item["short_on"], item["branch_id"]) for item in shortages["items"]],
+        sorted((model_short_day(own, log, today, holiday), branch) for branch, own in logs.items()),
+    )
+
+
+def check_the_largest_figures():
+    policy = dict(batch_size=1, reserve_percent=500, yearly_growth_percent=500, assumed_life_days=1)
+    largest = post(ADMIN, "/denominations", face_value=10**12, bundle_size=MAX_NOTES, policy=policy)
+    post(ADMIN, "/openings", denomination_id=largest, notes=MAX_NOTES, day="1900-01-01")
+    post(ADMIN, "/print-orders", denomination_id=largest, year=0, batches=MAX_NOTES)
+    always = dict(first_day="1900-01-01", last_day="9999-12-31")
+    post(ADMIN, "/holidays", name="x" * 100, uplift_percent=500, **always)
+
+    order = call(ADMIN, "/proposal")["items"][1]["order"]
+    expect_equal(order["notes"], sum(order["needed"].values()) - 2 * MAX_NOTES)
+    expect_equal(len(call(ADMIN, "/shortages")["items"]), BRANCHES)
+
+
+servers = [
+    subprocess.Popen(
+        [os.environ["PROGRAM"]],
+        env={**os.environ, "PORT": str(port), "ADMIN_TOKEN": ADMIN},
+        stderr=open(f"{port}.log", "w"),
+    )
+    for port in PORTS
+]
+try:
+    for port in PORTS:
+        wait_until_up(port)
+    check_a_year()
+    check_the_largest_figures()
+finally:
+    for server in servers:
+        server.terminate()
+    for server in servers:
+        server.wait()
