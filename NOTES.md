@@ -4,6 +4,7 @@
 - Is "next year" the next calendar year? It's taken to be, in UTC, so an order has to last from today through 31 December of next year.
 - How large is the reserve? Economists set it for each denomination, as a percentage of the projected peak.
 - What of a deposit that turns out short, or has forgeries in it? A sorting has to account for every note, so the deposit is voided and recorded again with its true count.
+- Should holiday peaks be learned from past years? They aren't: economists enter each holiday's dates and uplift, for each year. One that isn't entered isn't allowed for.
 
 ## Rules that must always hold
 1. For each denomination, the notes printed equal those in vaults, in transit, in circulation and destroyed, exactly.
@@ -12,3 +13,22 @@
 4. Nothing is counted twice: a deposit is sorted once, a shipment arrives once, and a retry under the same idempotency key is recorded once.
 5. The proposed order covers the projected peak plus the reserve, in the fewest whole printing batches that do.
 6. A cashier moves and sees only their own branch's notes.
+
+## Other rules
+
+### Recording
+- A movement may be dated from 1900 through today. It's checked against what the vault holds now, and not against what it held on that day. It's refused if it would leave any day's circulation below zero.
+- A sorting or an arrival covers the whole of its deposit or shipment, and can't be dated before it.
+- A denomination has one opening balance for circulation, and one of ready notes for each vault. They count as printed. Notes that start out unsorted or worn are opened as circulating, and then deposited.
+- Every printing fills a print order that isn't canceled, and an order's printings can't exceed it.
+- A void movement stays in the journal, and counts in no figure. A void is refused if the place that received the notes now has too few, or if a sorting or an arrival rests on the movement.
+- A denomination's books hold up to a trillion notes, counting those destroyed. Percentages have one decimal place and go up to 500, and only growth can be negative, down to -50.
+- Branches' names, banks' names and face values are each unique. A face value and a bundle size can't be changed.
+
+### Forecasts
+- A denomination's history starts at its opening balance of circulation, or else when its notes first circulate.
+- Worn notes only count toward the life once they're destroyed, so a backlog at the shredder makes notes seem to last longer.
+- Where holidays overlap, the highest uplift applies. If every day on record was a holiday, the projection starts from today's circulation.
+- The peak may fall in the rest of this year, and is never less than today's circulation.
+- What's unprinted of an order for next year or any earlier one counts as on order, until it's canceled. So the proposal falls to zero once it has been placed.
+- A vault's rates run from its first issue or sorting in the last 365 days. One that has issued nothing in that time is never shown as running short.
