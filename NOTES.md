@@ -19,7 +19,7 @@
 ### Recording
 - A movement may be dated from 1900 through today. It's checked against what the vault holds now, and not against what it held on that day. It's refused if it would leave any day's circulation below zero.
 - A sorting or an arrival covers the whole of its deposit or shipment, and can't be dated before it.
-- A denomination has one opening balance for circulation, and one of ready notes for each vault. They count as printed. Notes that start out unsorted or worn are opened as circulating, and then deposited.
+- A denomination has one opening balance for circulation, and one of ready notes for each vault. They count as printed, and every other movement is added to them, so to load past records, open the books on the day that those begin. Notes that start out unsorted or worn are opened as circulating, and then deposited.
 - Every printing fills a print order that isn't canceled, and an order's printings can't exceed it.
 - A void movement stays in the journal, and counts in no figure. A void is refused if the place that received the notes now has too few, or if a sorting or an arrival rests on the movement.
 - A denomination's books hold up to a trillion notes, counting those destroyed. Percentages have one decimal place and go up to 500, and only growth can be negative, down to -50.
