@@ -60,7 +60,37 @@ fn Movement.transfers(self) -> List<Transfer> {
   }
 }
 
+// How many notes the place that this draws on holds. Like the other specs here, it's written
+// without `transfers`, so that a slip there can't change the claims too.
+pub spec fn Movement.available(self, held: Books) -> Int {
+  branch = @branch_id else return books.max_notes - held.printed
+  vault = held.vault(@from_branch_id else branch)
+  match @kind {
+    :opening | :printing => books.max_notes - held.printed
+    :shipment | :issue => vault.ready
+    :arrival => vault.in_transit
+    :deposit => held.circulating
+    :sorting => vault.unsorted
+    :destruction => vault.worn
+  }
+}
+
+// Whether each place that this gave notes to still holds that many.
+pub spec fn Movement.can_be_taken_back(self, held: Books) -> Bool {
+  branch = @branch_id else return @notes <= held.circulating
+  (vault, worn) = (held.vault(branch), @worn else 0)
+  match @kind {
+    :opening | :arrival => @notes <= vault.ready
+    :printing | :shipment => @notes <= vault.in_transit
+    :issue => @notes <= held.circulating
+    :deposit => @notes <= vault.unsorted
+    :sorting => @notes - worn <= vault.ready and worn <= vault.worn
+    :destruction => @notes <= held.destroyed
+  }
+}
+
 pub fn Movement.applied_to(self, before: Books) -> Books {
+  claim succeeds == (@notes <= @available(before))
   claim every place: Place {
     if succeeds {
       result.held(place)
@@ -89,6 +119,37 @@ pub fn Movement.applied_to(self, before: Books) -> Books {
     result.vault(branch).ready == before.vault(branch).ready + @notes - worn
   }
 
+  // Notes that are sent go into transit. No vault's ready notes rise, and the sender's fall.
+  claim every branch: Int {
+    if succeeds and @kind is :printing | :shipment {
+      (was, now) = (before.vault(branch), result.vault(branch))
+      now.in_transit == was.in_transit + (if @branch_id == branch { @notes } else { 0 })
+        and now.ready == was.ready - (if @from_branch_id == branch { @notes } else { 0 })
+    }
+  }
+
+  // They only leave transit by arriving where they were sent, and are then ready there alone.
+  claim every branch: Int {
+    if succeeds and @kind != :arrival {
+      result.vault(branch).in_transit >= before.vault(branch).in_transit
+    }
+  }
+
+  claim every branch: Int {
+    if succeeds and @kind == :arrival {
+      (was, now) = (before.vault(branch), result.vault(branch))
+      arrived = if @branch_id == branch { @notes } else { 0 }
+      now.in_transit == was.in_transit - arrived and now.ready == was.ready + arrived
+    }
+  }
+
+  // Nothing else makes a note ready.
+  claim every branch: Int {
+    if succeeds and result.vault(branch).ready > before.vault(branch).ready {
+      @branch_id == branch and @kind is :opening | :arrival | :sorting
+    }
+  }
+
   // Worn notes only leave for the shredder.
   claim every branch: Int {
     if succeeds {
@@ -103,6 +164,7 @@ pub fn Movement.applied_to(self, before: Books) -> Books {
 
 // Puts the notes back where they came from, or fails if they've since moved on.
 pub fn Movement.undone_from(self, before: Books) -> Books {
+  claim succeeds == @can_be_taken_back(before)
   claim every place: Place {
     if succeeds {
       result.held(place)
@@ -113,4 +175,13 @@ pub fn Movement.undone_from(self, before: Books) -> Books {
   var after = copy before
   for transfer in @transfers() { after.apply(transfer.reversed()) }
   after
+}
+
+// A mistake that's noticed at once can always be undone, and leaves every place as it was. Nothing
+// calls this: it's here to be proved.
+pub fn a_void_restores_the_books(movement: Movement, before: Books, place: Place) -> Bool {
+  claim succeeds and result
+
+  after = movement.applied_to(before) catch _ { return true }
+  movement.undone_from(after).held(place) == before.held(place)
 }

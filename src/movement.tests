@@ -44,3 +44,13 @@ test "notes that are unsorted, worn or in transit can't be issued" {
 
   expect at_branch(:issue, 1).applied_to(books) fails TooFew { place: :ready(1), held: 0 }
 }
+
+test "a sorting can't be undone once any of its notes have moved on" {
+  sorting = at_branch(:sorting, 200, worn: 80)
+  opening = Movement { ..at_branch(:opening, 500), branch_id: none }
+  books = after_all([opening, at_branch(:deposit, 200), sorting])
+  expect sorting.undone_from(books).vault(1) == Vault { unsorted: 200 }
+
+  later = at_branch(each(Kind.issue, Kind.destruction), 1).applied_to(books)
+  expect sorting.undone_from(later) fails TooFew { .. }
+}
