@@ -17,6 +17,10 @@ fn uplift_on(seasons: [Season], day: Date) -> Margin {
     if season.first_day <= day <= season.last_day { result >= season.uplift_percent }
   }
 
+  claim result == 0 or any season in seasons {
+    season.first_day <= day <= season.last_day and result == season.uplift_percent
+  }
+
   var highest: Margin = 0
   for season in seasons {
     if season.covers(day) and season.uplift_percent > highest { highest = season.uplift_percent }
@@ -34,7 +38,27 @@ pub data Outlook {
   uplifts: List<Margin>,  // for each day, starting with today
 } where 1 <= uplifts.size <= max_days
 
+pub spec fn days_between(from: Date, to: Date) -> Int { time.epoch_day(to) - time.epoch_day(from) }
+
+pub spec fn is_planned_for(day: Date, today: Date) -> Bool {
+  today <= day and day.year <= today.year + 1
+}
+
 pub fn outlook(circulating: Count, past: History, seasons: [Season], today: Date) -> Outlook {
+  claim result.circulating == circulating
+  claim result.baseline == (last_ordinary_level(past, seasons) else circulating)
+
+  // It has just the days from today through the end of next year, each with its own uplift.
+  claim every day: Date {
+    (0 <= days_between(today, day) < result.uplifts.size) == is_planned_for(day, today)
+  }
+
+  claim every day: Date {
+    if is_planned_for(day, today) {
+      result.uplifts[days_between(today, day)] == uplift_on(seasons, day)
+    }
+  }
+
   last_day = Date { year: today.year + 1, month: 12, day: 31 }
   Outlook {
     circulating,
@@ -43,8 +67,22 @@ pub fn outlook(circulating: Count, past: History, seasons: [Season], today: Date
   }
 }
 
+spec fn was_holiday(past: History, index: Int, seasons: [Season]) -> Bool {
+  day = time.date_of_epoch_day(time.epoch_day(past.first_day) + index)
+  any season in seasons { season.first_day <= day <= season.last_day }
+}
+
 // Projecting from the middle of a holiday would count its peak twice.
 fn last_ordinary_level(past: History, seasons: [Season]) -> Count? {
+  spec days = past.circulation.size
+  claim (result is none) == every index in 0..days { was_holiday(past, index, seasons) }
+  claim every index, notes in past.circulation {
+    if not was_holiday(past, index, seasons)
+        and every later in index + 1..days { was_holiday(past, later, seasons) } {
+      result == notes
+    }
+  }
+
   for index, level in reverse past.circulation {
     day = days_after(past.first_day, index)
     if not seasons.any(season => season.covers(day)) { return level }
@@ -56,9 +94,21 @@ fn last_ordinary_level(past: History, seasons: [Season]) -> Count? {
 // The highest growth multiplies circulation by 11 in two years, and the highest uplift by 6.
 pub type Level = Int where 0 <= it <= 66 * books.max_notes
 
+// A year has 365 days, and the growth and the uplift are each in thousandths.
+pub const parts_of_a_note = 365 * 1000 * 1000
+
+// The notes that are wanted on a day, exactly, in `parts_of_a_note`.
+pub spec fn demand(baseline: Int, growth: Growth, days_ahead: Int, uplift: Margin) -> Int {
+  baseline * (365 * 1000 + growth.units * days_ahead) * (1000 + uplift.units)
+}
+
 // Growth is in a straight line, and the result is rounded up.
 pub fn level(baseline: Count, growth: Growth, days_ahead: Int, uplift: Margin) -> Level {
   require 0 <= days_ahead < max_days
+
+  claim 0
+    <= result * parts_of_a_note - demand(baseline, growth, days_ahead, uplift)
+    < parts_of_a_note
 
   // Unless circulation is expected to fall, a holiday gets at least its whole uplift.
   claim if growth >= 0 { result * 1000 >= baseline * (1000 + uplift.units) }
@@ -72,6 +122,11 @@ pub fn level(baseline: Count, growth: Growth, days_ahead: Int, uplift: Margin) -
 pub fn Outlook.levels(self, growth: Growth) -> List<Level> {
   // Nobody plans for fewer notes than are already out.
   claim result.size == @uplifts.size and result[0] >= @circulating
+
+  claim every day, notes in result {
+    projected = level(@baseline, growth, day, @uplifts[day])
+    notes == if day == 0 { max(projected, @circulating) } else { projected }
+  }
 
   var levels = List.filled_by(@uplifts.size, day => level(@baseline, growth, day, @uplifts[day]))
 

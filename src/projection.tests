@@ -33,3 +33,13 @@ test "the outlook runs through the end of next year" {
   past = History { first_day: today, circulation: [], destroyed: 0 }
   expect outlook(0, past, [], today).levels(5).size == days
 }
+
+test "a holiday on the last day of next year counts, and one that's later or over doesn't" {
+  levels = outlook_with([
+    season("2029-01-01", "9999-12-31", 90),
+    season("2028-12-31", "2028-12-31", 10),
+    season("1900-01-01", "2027-12-18", 90),
+  ]).levels(0)
+
+  expect levels.last() == 1430 and levels.count(notes => notes != 1300) == 1
+}
