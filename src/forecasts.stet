@@ -5,14 +5,14 @@ import server/db { Tx }
 import server/http
 import server/verbs { Verbs }
 import ./access { Economist }
-import ./books { Vault }
+import ./books { Books, Vault }
 import ./denominations { Denomination, FaceValue }
-import ./history
+import ./history { History }
 import ./holidays
 import ./ledger
 import ./life { Life }
 import ./print_orders
-import ./projection
+import ./projection { Season, days_between, demand, is_planned_for, parts_of_a_note }
 import ./proposal { Proposal }
 import ./shortage
 import ./wire
@@ -56,12 +56,61 @@ fn propose_for(
   denomination: Denomination,
   today: Date,
 ) -> ProposalLine {
-  (id, policy) = (denomination.id, denomination.policy)
+  id = denomination.id
   books = ledger.read_books(edit tx, id)
   past = history.read(edit tx, economist, id, books.circulating, today)
   seasons = holidays.seasons_of(edit tx, economist, id)
   on_order = print_orders.outstanding(edit tx, economist, id, today.year + 1)
+  proposal_line(denomination, books, past, seasons, on_order, today)
+}
 
+spec fn lacking(needed: proposal.Needed, books: Books, on_order: Int) -> Int {
+  max(needed.peak + needed.reserve + needed.wear - proposal.usable(books, on_order), 0)
+}
+
+fn proposal_line(
+  denomination: Denomination,
+  books: Books,
+  past: History,
+  seasons: [Season],
+  on_order: Size,
+  today: Date,
+) -> ProposalLine {
+  spec rules = denomination.policy
+  spec growth = rules.yearly_growth_percent
+  spec ahead = projection.outlook(books.circulating, past, seasons, today)
+
+  // The peak is enough for today, for each day through the end of next year, and for each holiday
+  // that falls on one of those.
+  claim result.order.needed.peak >= books.circulating
+  claim every day: Date {
+    if is_planned_for(day, today) {
+      (peak, days) = (result.order.needed.peak * parts_of_a_note, days_between(today, day))
+      peak >= demand(ahead.baseline, growth, days, 0) and every season in seasons {
+        if season.first_day <= day <= season.last_day {
+          peak >= demand(ahead.baseline, growth, days, season.uplift_percent)
+        }
+      }
+    }
+  }
+
+  // It's no more than is projected for the day that's named.
+  claim is_planned_for(result.peak_day, today)
+    and result.order.needed.peak == ahead.levels(growth)[days_between(today, result.peak_day)]
+
+  claim result.life == life.estimate(past.circulation, past.destroyed, rules.assumed_life_days)
+  claim 0
+    <= result.order.needed.wear * result.life.days - ahead.levels(growth).sum()
+    < result.life.days
+  claim 0
+    <= result.order.needed.reserve * 1000 - result.order.needed.peak * rules.reserve_percent.units
+    < 1000
+
+  // The order makes up what's lacking, with less than a batch to spare.
+  claim result.order.notes == result.order.batches * rules.batch_size
+  claim 0 <= result.order.notes - lacking(result.order.needed, books, on_order) < rules.batch_size
+
+  policy = denomination.policy
   estimate = life.estimate(past.circulation, past.destroyed, policy.assumed_life_days)
   outlook = projection.outlook(books.circulating, past, seasons, today)
   levels = outlook.levels(policy.yearly_growth_percent)
@@ -69,7 +118,7 @@ fn propose_for(
   days_to_peak = levels.find(order.needed.peak) else panic("the peak is one of the levels")
 
   ProposalLine {
-    denomination_id: id,
+    denomination_id: denomination.id,
     face_value: denomination.face_value,
     life: estimate,
     peak_day: history.days_after(today, days_to_peak),

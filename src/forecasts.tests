@@ -93,6 +93,20 @@ test "each denomination has its own growth and holidays" {
   })
 }
 
+// Circulation falls by 2 notes a day, so by 1 March 2028 it's 9,268.
+test "a holiday can be the peak even while circulation falls" {
+  with_server(() => {
+    eve = open_for_business().eve
+    expect eve.patch("/denominations/1/policy", `{"yearly_growth_percent":-7.3}`).status() == 200
+    expect eve.get("/proposal").text_at("items.0.peak_day") == "2027-03-01"
+
+    _ = created(scene.add_holiday(eve, "2028-03-01", "2029-06-01", percent: 25))
+    reply = eve.get("/proposal")
+    expect reply.text_at("items.0.peak_day") == "2028-03-01"
+    expect reply.int_at("items.0.order.needed.peak") == 11_585
+  })
+}
+
 fn shortages(economist: TestClient) -> List<Text> {
   reply = economist.get("/shortages")
   List.filled_by(reply.int_at("items.size"), i => {

@@ -14,7 +14,7 @@ fn Needed.total(self) -> Int { @peak + @reserve + @wear }
 fn Available.total(self) -> Int { @in_circulation + @ready + @in_transit + @on_order }
 
 // Every note printed or ordered, less those that are destroyed, worn or unsorted.
-spec fn usable(books: Books, on_order: Int) -> Int {
+pub spec fn usable(books: Books, on_order: Int) -> Int {
   books.printed
     + on_order
     - books.destroyed
