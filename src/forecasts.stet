@@ -7,14 +7,14 @@ import server/verbs { Verbs }
 import ./access { Economist }
 import ./books { Books, Vault }
 import ./denominations { Denomination, FaceValue }
-import ./history { History }
+import ./history { BranchTurnover, History }
 import ./holidays
 import ./ledger
 import ./life { Life }
 import ./print_orders
-import ./projection { Season, days_between, demand, is_planned_for, parts_of_a_note }
+import ./projection { Outlook, Season, days_between, demand, is_planned_for, parts_of_a_note }
 import ./proposal { Proposal }
-import ./shortage
+import ./shortage { is_short_on }
 import ./wire
 
 pub fn add_routes(edit router: http.Router<Text>) {
@@ -144,8 +144,14 @@ fn list_shortages(economist: Economist, edit tx: Tx) -> Shortages {
     items.append(shortages_of(edit tx, economist, denomination, today))
   }
 
-  items.sort_by(item => (item.short_on, item.branch_id))
-  Shortages { items }
+  Shortages { items: soonest_first(items) }
+}
+
+fn soonest_first(items: [Shortage]) -> List<Shortage> {
+  claim is_permutation(result, items)
+  claim every i in 1..result.size { result[i - 1].short_on <= result[i].short_on }
+
+  items.sorted_by(item => (item.short_on, item.branch_id))
 }
 
 fn shortages_of(
@@ -159,8 +165,39 @@ fn shortages_of(
   past = history.read(edit tx, economist, id, books.circulating, today)
   seasons = holidays.seasons_of(edit tx, economist, id)
   branches = history.turnovers(edit tx, economist, id, today)
-
   outlook = projection.outlook(books.circulating, past, seasons, today)
+  shortages_among(branches, denomination, books, outlook, today)
+}
+
+fn shortages_among(
+  branches: [BranchTurnover],
+  denomination: Denomination,
+  books: Books,
+  outlook: Outlook,
+  today: Date,
+) -> List<Shortage> {
+  spec issued = branches.sum(branch => branch.turnover.issued)
+
+  // Each vault whose ready notes would fall short on some day is listed, for that day or sooner.
+  claim every branch in branches {
+    every day in 1..outlook.uplifts.size {
+      if is_short_on(day, books.vault(branch.id).ready, branch.turnover, issued, outlook) {
+        any item in result {
+          item.branch_id == branch.id and days_between(today, item.short_on) <= day
+        }
+      }
+    }
+  }
+
+  // Each one that's listed would be short on the day that's given.
+  claim every item in result {
+    day = days_between(today, item.short_on)
+    any branch in branches {
+      item.branch_id == branch.id
+        and is_short_on(day, books.vault(branch.id).ready, branch.turnover, issued, outlook)
+    }
+  }
+
   issued_by_all = branches.sum(branch => Int(branch.turnover.issued))
   branches.filter_map(branch => {
     vault = books.vault(branch.id)
@@ -169,7 +206,7 @@ fn shortages_of(
       short_on: history.days_after(today, days),
       branch_id: branch.id,
       branch: branch.name,
-      denomination_id: id,
+      denomination_id: denomination.id,
       face_value: denomination.face_value,
       notes: vault,
     }

@@ -148,3 +148,18 @@ test "a vault lasts longer for the reusable notes that it sorts, but not the wor
     expect shortages(staff.eve) == ["North 2027-03-11"]
   })
 }
+
+test "shortages of all the denominations are ranked together, and ties go by branch" {
+  with_server(() => {
+    staff = open_for_business()
+    _ = created(staff.eve.post("/denominations", scene.tens.replace(`value": 10`, `value": 50`)))
+    _ = created(staff.eve.post("/openings", `{"denomination_id":2,"branch_id":2,"notes":100}`))
+    _ = created(staff.eve.post("/openings", `{"denomination_id":2,"branch_id":1,"notes":100}`))
+    _ = created(scene.issue(staff.ann, bundles: 1))
+    for cashier in [staff.bo, staff.ann] {
+      _ = created(cashier.post("/issues", `{"denomination_id":2,"bank_id":1,"bundles":1}`))
+    }
+
+    expect shortages(staff.eve) == ["North 2027-03-02", "South 2027-03-02", "North 2027-03-21"]
+  })
+}
