@@ -172,5 +172,102 @@ pub Migrations is db.Schema {
           uplift_percent numeric(4, 1) not null)
         """,
     ),
+    // Adding up the whole journal at each commit would be too slow, so a trigger keeps its totals,
+    // and nothing else may write them. A row with no branch has the opening balance of circulation.
+    db.step(
+      "create_journal_total",
+      """
+        create table journal_total (
+          denomination_id bigint not null,
+          branch_id bigint,
+          printed bigint not null,
+          circulating bigint not null,
+          destroyed bigint not null,
+          in_transit bigint not null,
+          ready bigint not null,
+          unsorted bigint not null,
+          worn bigint not null,
+          foreign key (denomination_id, branch_id) references vault initially deferred);
+        create unique index totaled_once on journal_total (denomination_id, coalesce(branch_id, 0));
+
+        create function effects_of(m movement) returns setof journal_total
+        language sql immutable as $$
+          select m.denomination_id, m.branch_id,
+            case when m.kind in ('opening', 'printing') then m.notes else 0 end as printed,
+            m.circulation_change as circulating,
+            case when m.kind = 'destruction' then m.notes else 0 end as destroyed,
+            case when m.kind in ('printing', 'shipment') then m.notes
+              when m.kind = 'arrival' then -m.notes else 0 end as in_transit,
+            case when m.kind in ('opening', 'arrival') and m.branch_id is not null then m.notes
+              when m.kind = 'sorting' then m.notes - m.worn
+              when m.kind = 'issue' then -m.notes else 0 end as ready,
+            case when m.kind = 'deposit' then m.notes
+              when m.kind = 'sorting' then -m.notes else 0 end as unsorted,
+            case when m.kind = 'sorting' then m.worn
+              when m.kind = 'destruction' then -m.notes else 0 end as worn
+          where m.status <> 'void'
+          union all
+          select m.denomination_id, m.from_branch_id, 0, 0, 0, 0, -m.notes as ready, 0, 0
+          where m.status <> 'void' and m.kind = 'shipment'
+        $$;
+
+        create function keep_journal_total() returns trigger language plpgsql as $$
+        begin
+          insert into journal_total as total
+          select denomination_id, branch_id, sum(sign * printed), sum(sign * circulating),
+            sum(sign * destroyed), sum(sign * in_transit), sum(sign * ready), sum(sign * unsorted),
+            sum(sign * worn)
+          from (select 1 as sign, * from effects_of(new)
+            union all select -1, * from effects_of(old)) effects
+          group by denomination_id, branch_id
+          on conflict (denomination_id, coalesce(branch_id, 0)) do update
+          set printed = total.printed + excluded.printed,
+            circulating = total.circulating + excluded.circulating,
+            destroyed = total.destroyed + excluded.destroyed,
+            in_transit = total.in_transit + excluded.in_transit,
+            ready = total.ready + excluded.ready,
+            unsorted = total.unsorted + excluded.unsorted,
+            worn = total.worn + excluded.worn;
+          return null;
+        end $$;
+        create trigger keep_journal_total after insert or update or delete on movement
+          for each row execute function keep_journal_total();
+
+        insert into journal_total
+        select effect.denomination_id, effect.branch_id, sum(printed), sum(circulating),
+          sum(destroyed), sum(in_transit), sum(ready), sum(unsorted), sum(effect.worn)
+        from movement, effects_of(movement) effect
+        group by effect.denomination_id, effect.branch_id;
+
+        create function refuse_direct_write() returns trigger language plpgsql as $$
+        begin
+          raise check_violation using constraint = 'only_movements_change_totals';
+        end $$;
+        create trigger refuse_direct_write
+          before insert or update or delete or truncate on journal_total
+          when (pg_trigger_depth() = 0) execute function refuse_direct_write()
+        """,
+    ),
+    // The books come from `Movement.transfers`, and the life from `circulation_change`, so this
+    // also checks that those two agree.
+    db_rules.always(
+      "supply_follows_journal",
+      "supply",
+      """
+        (printed, circulating, destroyed) = (
+          select coalesce(sum(printed), 0), coalesce(sum(circulating), 0),
+            coalesce(sum(destroyed), 0)
+          from journal_total where denomination_id = supply.id)
+        """,
+    ),
+    db_rules.always(
+      "vault_follows_journal",
+      "vault",
+      """
+        (in_transit, ready, unsorted, worn) = (
+          select in_transit, ready, unsorted, worn from journal_total
+          where denomination_id = vault.denomination_id and branch_id = vault.branch_id)
+        """,
+    ),
   ]
 }

@@ -1,0 +1,112 @@
+import keys
+import sql
+import server/scenarios
+import server/test_db
+import ./main
+import ./scene { created, open_for_business, with_server }
+
+with scenarios
+with Keys, keys.KeyChecks = scene.secrets()
+
+// Commits a statement as another program would, and returns why the database refused it.
+fn outcome_of(statement: sql.Statement) -> Text {
+  with db.Pool = db.new_pool(), db.Db = test_db.of_scene() {
+    db.transaction(tx => tx.execute(statement)) catch e { return "{e.detail()}" }
+  }
+
+  "committed"
+}
+
+fn expect_broken(rule: Str, statement: sql.Statement) {
+  expect outcome_of(statement).contains(rule)
+}
+
+test "the database refuses books that don't balance" {
+  with_server(() => {
+    _ = open_for_business()
+    expect_broken("books_balance", "update vault set ready = ready + 1")
+    expect_broken("books_balance", "update supply set destroyed = 1")
+    expect_broken("vault_ready_check", "update vault set ready = -1, worn = 2001")
+    expect_broken("pending_notes_are_held", "update vault set ready = 0, unsorted = 2000")
+  })
+}
+
+test "the database refuses to move notes with no movement, even if the books balance" {
+  with_server(() => {
+    _ = created(scene.deposit(open_for_business().bo, 5))
+    expect_broken(
+      "vault_follows_journal",
+      "update vault set ready = 1999, worn = 1 where branch_id = 1",
+    )
+    expect_broken("vault_follows_journal", "update vault set ready = 1000")
+    expect_broken(
+      "supply_follows_journal",
+      "update supply set circulating = circulating - 1, destroyed = 1",
+    )
+    expect_broken(
+      "supply_follows_journal",
+      "update supply set circulating = circulating + 1, printed = printed + 1",
+    )
+    expect_broken("only_movements_change_totals", "update journal_total set ready = 1000")
+  })
+}
+
+test "the database only takes a movement together with what it does to the books" {
+  with_server(() => {
+    _ = open_for_business()
+    expect_broken(
+      "supply_follows_journal",
+      "update movement set status = 'void', voided_by = 1 where id = 1",
+    )
+
+    // Neither of these branches has a vault yet.
+    _ = scene.add_branch("East")
+    expect_broken(
+      "journal_total",
+      """
+        insert into movement
+          (status, kind, denomination_id, day, notes, from_branch_id, branch_id, recorded_by)
+        values ('pending', 'shipment', 1, '2027-03-01', 5, 2, 3, 1)
+        """,
+    )
+
+    for (issued, outcome) in [(99, "follows_journal"), (100, "committed")] {
+      expect outcome_of("""
+        with taken as (update vault set ready = ready - 100),
+          given as (update supply set circulating = circulating + 100)
+        insert into movement (status, kind, denomination_id, day, notes, branch_id, recorded_by)
+        values ('done', 'issue', 1, '2027-03-01', {issued}, 1, 1)
+        """)
+        .contains(outcome)
+    }
+  })
+}
+
+const every_kind_of_movement: Sql = """
+  insert into branch (name) values ('North'), ('South');
+  insert into denomination values (1, 10, 100, 1000, 10, 0, 1000);
+  with supplies as (insert into supply values (1, 13000, 10410, 30)),
+    vaults as (insert into vault values (1, 1, 0, 1250, 0, 10), (1, 2, 300, 1000, 0, 0))
+  insert into movement
+    (status, kind, notes, branch_id, from_branch_id, worn, settles_id, voided_by,
+     denomination_id, day, recorded_by)
+  select *, 1, '2027-01-01', 1 from (values
+    ('done', 'opening', 10000, null, null, null, null, null),
+    ('done', 'opening', 2000, 1, null, null, null, null),
+    ('done', 'printing', 1000, 2, null, null, null, null),
+    ('done', 'arrival', 1000, 2, null, null, 3, null),
+    ('pending', 'shipment', 300, 2, 1, null, null, null),
+    ('done', 'issue', 500, 1, null, null, null, null),
+    ('void', 'issue', 700, 1, null, null, null, 1),
+    ('done', 'deposit', 90, 1, null, null, null, null),
+    ('done', 'sorting', 90, 1, null, 40, 8, null),
+    ('done', 'destruction', 30, 1, null, null, null, null)) recorded
+  """
+
+test "a database from before the journal's totals gets them from its movements" {
+  steps = Migrations.steps[..16]
+  test_db.run(main.main, steps, inserts: [every_kind_of_movement], () => {
+    for id in [10, 9, 8, 6, 5, 4, 3, 2, 1] { expect scene.void(id).status() == 200 }
+    expect scene.admin().get("/denominations/1/position").int_at("printed") == 0
+  })
+}
