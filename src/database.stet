@@ -269,5 +269,33 @@ pub Migrations is db.Schema {
           where denomination_id = vault.denomination_id and branch_id = vault.branch_id)
         """,
     ),
+    // The totals wouldn't notice a change of day, which the forecasts depend on.
+    db_rules.on_update(
+      "only_a_status_changes",
+      "movement",
+      """
+        old.status <> 'void'
+          and (new.id, new.kind, new.denomination_id, new.day, new.notes, new.branch_id,
+            new.from_branch_id, new.bank_id, new.order_id, new.worn, new.settles_id,
+            new.recorded_by, new.recorded_at)
+          is not distinct from (old.id, old.kind, old.denomination_id, old.day, old.notes,
+            old.branch_id, old.from_branch_id, old.bank_id, old.order_id, old.worn, old.settles_id,
+            old.recorded_by, old.recorded_at)
+        """,
+    ),
+    db_rules.on_delete("movements_are_kept", "movement", "false"),
+    db_rules.on_insert(
+      "settles_a_whole_movement",
+      "movement",
+      """
+        new.kind not in ('sorting', 'arrival') or exists (
+          select 1 from movement settled
+          where settled.id = new.settles_id and settled.status = 'done' and settled.day <= new.day
+            and (settled.denomination_id, settled.branch_id, settled.notes)
+              = (new.denomination_id, new.branch_id, new.notes)
+            and (settled.kind, new.kind)
+              in (('deposit', 'sorting'), ('printing', 'arrival'), ('shipment', 'arrival')))
+        """,
+    ),
   ]
 }

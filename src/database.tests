@@ -82,6 +82,39 @@ test "the database only takes a movement together with what it does to the books
   })
 }
 
+test "the database refuses to rewrite the journal" {
+  with_server(() => {
+    id = created(scene.issue(open_for_business().ann, bundles: 1))
+    expect_broken("only_a_status_changes", "update movement set day = day - 1 where id = {id}")
+
+    expect scene.void(id).status() == 200
+    expect_broken("only_a_status_changes", "update movement set voided_by = 2 where id = {id}")
+    expect_broken("movements_are_kept", "delete from movement where id = {id}")
+  })
+}
+
+// Marks one deposit of 5 notes as sorted, and records a sorting that names `settles_id`.
+fn sort_by_hand(deposit_id: Int, settles_id: Int?) -> Text {
+  outcome_of("""
+    with moved as (update vault set unsorted = unsorted - 5, ready = ready + 5),
+      marked as (update movement set status = 'done' where id = {deposit_id})
+    insert into movement
+      (status, kind, denomination_id, day, notes, worn, branch_id, settles_id, recorded_by)
+    values ('done', 'sorting', 1, '2027-03-01', 5, 0, 1, {settles_id}, 1)
+    """)
+}
+
+test "the database takes one sorting for each deposit" {
+  with_server(() => {
+    ann = open_for_business().ann
+    (first, second) = (created(scene.deposit(ann, 5)), created(scene.deposit(ann, 5)))
+    expect sort_by_hand(first, none).contains("settles_a_whole_movement")
+    expect sort_by_hand(first, second).contains("settles_a_whole_movement")
+    expect sort_by_hand(first, first) == "committed"
+    expect sort_by_hand(second, first).contains("settled_once")
+  })
+}
+
 const every_kind_of_movement: Sql = """
   insert into branch (name) values ('North'), ('South');
   insert into denomination values (1, 10, 100, 1000, 10, 0, 1000);
