@@ -5,6 +5,7 @@
 - How large is the reserve? Economists set it for each denomination, as a percentage of the projected peak.
 - What of a deposit that turns out short, or has forgeries in it? A sorting has to account for every note, so the deposit is voided and recorded again with its true count.
 - Should holiday peaks be learned from past years? They aren't: economists enter each holiday's dates and uplift, for each year. One that isn't entered isn't allowed for.
+- What may a cashier learn beyond their own branch? No figure, but they do learn whether a movement fits with circulation, since rule 3 has to refuse one that doesn't. So they could close in on the total with ever smaller deposits, but only by having one recorded under their name. Gaps in the ids also show how many movements were recorded elsewhere.
 
 ## Rules that must always hold
 1. For each denomination, the notes printed equal those in vaults, in transit, in circulation and destroyed, exactly.
@@ -12,12 +13,12 @@
 3. No place gives up more notes than it holds.
 4. Nothing is counted twice: a deposit is sorted once, a shipment arrives once, and a retry under the same idempotency key is recorded once.
 5. The proposed order covers the projected peak plus the reserve, in the fewest whole printing batches that do.
-6. A cashier moves and sees only their own branch's notes.
+6. A cashier moves and sees only their own branch's notes. A refusal gives them no figure but their own vault's, and reads the same whichever day's circulation it's about.
 
 ## Other rules
 
 ### Recording
-- A movement may be dated from 1900 through today. It's checked against what the vault holds now, and not against what it held on that day. It's refused if it would leave any day's circulation below zero.
+- A movement may be dated from 1900 through today. It's checked against what the vault holds now, and not against what it held on that day. It's refused if it would leave any day's circulation below zero or over a trillion. For a cashier, that refusal's code is `impossible_circulation`.
 - A sorting or an arrival covers the whole of its deposit or shipment, and can't be dated before it.
 - A denomination has one opening balance for circulation, and one of ready notes for each vault. They count as printed, and every other movement is added to them, so to load past records, open the books on the day that those begin. Notes that start out unsorted or worn are opened as circulating, and then deposited.
 - Every printing fills a print order that isn't canceled, and an order's printings can't exceed it.

@@ -26,6 +26,13 @@ pub type Place =
   | circulation
   | shredder
 
+pub fn Place.branch(self) -> Int? {
+  match self {
+    :transit(branch) | :ready(branch) | :unsorted(branch) | :worn(branch) => branch
+    :press | :circulation | :shredder => none
+  }
+}
+
 pub data Transfer { from: Place, to: Place, notes: Count }
 
 pub fn Transfer.reversed(self) -> Transfer { Transfer { from: @to, to: @from, notes: @notes } }

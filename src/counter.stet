@@ -25,7 +25,7 @@ data NewIssue is Json { denomination_id: Int, bank_id: Int, bundles: Quantity, d
 fn issue(cashier: Cashier, edit tx: Tx, new: NewIssue) -> Created<Entry> {
   directory.require_bank(edit tx, new.bank_id)
   bundle_size = denominations.find(edit tx, new.denomination_id).bundle_size
-  Created(ledger.record(edit tx, cashier.id, Movement {
+  Created(ledger.record_for_cashier(edit tx, cashier, Movement {
     kind: :issue,
     denomination_id: new.denomination_id,
     day: wire.day_or_today(new.day),
@@ -39,7 +39,7 @@ data NewDeposit is Json { denomination_id: Int, bank_id: Int, notes: Quantity, d
 
 fn deposit(cashier: Cashier, edit tx: Tx, new: NewDeposit) -> Created<Entry> {
   directory.require_bank(edit tx, new.bank_id)
-  Created(ledger.record(edit tx, cashier.id, Movement {
+  Created(ledger.record_for_cashier(edit tx, cashier, Movement {
     kind: :deposit,
     denomination_id: new.denomination_id,
     day: wire.day_or_today(new.day),
@@ -63,10 +63,11 @@ fn sort(cashier: Cashier, edit tx: Tx, new: NewSorting) -> Created<Entry> {
     )
   }
 
-  Created(ledger.record(edit tx, cashier.id, Movement {
+  Created(ledger.record_for_cashier(edit tx, cashier, Movement {
     ..entry.movement,
     kind: :sorting,
     day: wire.day_or_today(new.day),
+    branch_id: cashier.branch_id,
     worn: new.worn,
     settles_id: entry.id,
   }))
@@ -75,7 +76,7 @@ fn sort(cashier: Cashier, edit tx: Tx, new: NewSorting) -> Created<Entry> {
 data NewDestruction is Json { denomination_id: Int, notes: Quantity, day: Date? }
 
 fn destroy(cashier: Cashier, edit tx: Tx, new: NewDestruction) -> Created<Entry> {
-  Created(ledger.record(edit tx, cashier.id, Movement {
+  Created(ledger.record_for_cashier(edit tx, cashier, Movement {
     kind: :destruction,
     denomination_id: new.denomination_id,
     day: wire.day_or_today(new.day),

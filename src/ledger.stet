@@ -5,9 +5,10 @@ import sql { Row }
 import time { Date }
 import server/db { Tx }
 import server/row
-import ./access
-import ./books { Books, Count, Place, TooFew, Vault }
+import ./access { Cashier, Economist }
+import ./books { Books, Count, Vault }
 import ./movement { Kind, Movement }
+import ./refusals { Extremes, Refusal }
 
 // A printing or a shipment is pending until it arrives, and a deposit until it's sorted.
 pub type Status = pending | done | void
@@ -52,33 +53,26 @@ fn lock(edit tx: Tx, denomination_id: Int) {
   }
 }
 
-// A change that's dated in the past alters what was circulating on each day since. The forecasts
-// read those figures, so they have to stay possible.
-fn check_past_circulation(edit tx: Tx, movement: Movement, circulating: Count) {
-  impossible = tx.one<Int>("""
-    select at_start::bigint from (
-      select day, {circulating} - sum(sum(circulation_change)) over (order by day desc) as at_start
+// This runs before the books are checked, so that how long a refusal takes doesn't say which check
+// made it.
+fn extremes_since(edit tx: Tx, movement: Movement, circulating: Count) -> Extremes {
+  if movement.circulation_change() == 0 {
+    return Extremes { lowest: circulating, highest: circulating }  // The past makes no difference.
+  }
+
+  row.required(tx.one<Extremes>("""
+    select least(min(at_start), {circulating})::bigint as lowest,
+      greatest(max(at_start), {circulating})::bigint as highest
+    from (
+      select {circulating} - sum(sum(circulation_change)) over (order by day desc) as at_start
       from {access.journal_for_ledger()}
       where denomination_id = {movement.denomination_id} and day > {movement.day}
         and status <> 'void'
       group by day) days
-    where at_start not between 0 and {books.max_notes} order by day limit 1
-    """)
-
-  if impossible is some(notes) {
-    fail error.conflict(
-      "That would leave {notes} notes in circulation on an earlier day.",
-      code: "impossible_history",
-    )
-  }
+    """))
 }
 
-fn save_books(edit tx: Tx, movement: Movement, before: Books, after: Books) {
-  if after.circulating != before.circulating {
-    check_past_circulation(edit tx, movement, after.circulating)
-  }
-
-  denomination_id = movement.denomination_id
+fn save_books(edit tx: Tx, denomination_id: Int, before: Books, after: Books) {
   tx.execute("""
     update {access.supplies_for_ledger()}
     set printed = {after.printed}, circulating = {after.circulating}, destroyed = {after.destroyed}
@@ -99,21 +93,6 @@ fn save_books(edit tx: Tx, movement: Movement, before: Books, after: Books) {
   }
 }
 
-fn refusal(too_few: TooFew) -> error.Error {
-  held = too_few.held
-  reason: error.Sentence = match too_few.place {
-    :press => "The books only have room for {held} more notes."
-    :transit(_) => "Only {held} notes are on their way to that branch."
-    :ready(_) => "The vault has only {held} notes ready to issue."
-    :unsorted(_) => "The vault has only {held} unsorted notes."
-    :worn(_) => "The vault has only {held} worn notes."
-    :circulation => "Only {held} notes are in circulation."
-    :shredder => "Only {held} notes have been destroyed."
-  }
-
-  error.conflict(reason, code: "too_few_notes")
-}
-
 fn read_entry(edit tx: Tx, id: Int) -> Entry {
   error.found(tx.find<Entry>(access.journal_for_ledger(), id))
 }
@@ -131,13 +110,27 @@ fn settle(edit tx: Tx, id: Int, day: Date) {
   tx.execute("update {access.journal_for_ledger()} set status = 'done' where id = {id}")
 }
 
-pub fn record(edit tx: Tx, account_id: Int, movement: Movement) -> Entry {
+pub fn record_for_cashier(edit tx: Tx, cashier: Cashier, movement: Movement) -> Entry {
+  proved require movement.is_work_of(cashier.branch_id)
+
+  record(edit tx, cashier.id, movement) catch Refusal(refusal) {
+    fail refusal.for_cashier(cashier.branch_id)
+  }
+}
+
+pub fn record_for_economist(edit tx: Tx, economist: Economist, movement: Movement) -> Entry {
+  record(edit tx, access.account_id(economist.caller), movement) catch Refusal(refusal) {
+    fail refusal.in_full()
+  }
+}
+
+fn record(edit tx: Tx, account_id: Int, movement: Movement) -> Entry {
   lock(edit tx, movement.denomination_id)
   if movement.settles_id is some(id) { settle(edit tx, id, movement.day) }
 
   before = read_books(edit tx, movement.denomination_id)
-  after = movement.applied_to(before) catch too_few { fail refusal(too_few) }
-  save_books(edit tx, movement, before, after)
+  since = extremes_since(edit tx, movement, before.circulating)
+  save_books(edit tx, movement.denomination_id, before, refusals.apply(movement, before, since))
 
   status = first_status(movement.kind)
   row.required(tx.execute_one<Entry>("""
@@ -167,8 +160,9 @@ pub fn void(edit tx: Tx, account_id: Int, id: Int) -> Entry {
   }
 
   before = read_books(edit tx, movement.denomination_id)
-  after = movement.undone_from(before) catch too_few { fail refusal(too_few) }
-  save_books(edit tx, movement, before, after)
+  since = extremes_since(edit tx, movement, before.circulating)
+  after = refusals.undo(movement, before, since) catch refusal { fail refusal.in_full() }
+  save_books(edit tx, movement.denomination_id, before, after)
 
   if movement.settles_id is some(settled_id) {
     tx.execute(

@@ -2,7 +2,7 @@
 import json { Json }
 import sql { Row }
 import time { Date }
-import ./books { Books, Count, Place, Quantity, Transfer }
+import ./books { Books, Count, Place, Quantity, Transfer, Vault }
 
 pub type Kind =
   | opening      // Notes that were in circulation or in a vault before the records began.
@@ -60,18 +60,26 @@ fn Movement.transfers(self) -> List<Transfer> {
   }
 }
 
-// How many notes the place that this draws on holds. Like the other specs here, it's written
-// without `transfers`, so that a slip there can't change the claims too.
-pub spec fn Movement.available(self, held: Books) -> Int {
-  branch = @branch_id else return books.max_notes - held.printed
-  vault = held.vault(@from_branch_id else branch)
+pub fn Movement.circulation_change(self) -> Int {
   match @kind {
-    :opening | :printing => books.max_notes - held.printed
-    :shipment | :issue => vault.ready
-    :arrival => vault.in_transit
-    :deposit => held.circulating
-    :sorting => vault.unsorted
-    :destruction => vault.worn
+    :issue => @notes
+    :deposit => -@notes
+    :opening => if @branch_id is none { @notes } else { 0 }
+    :printing | :shipment | :arrival | :sorting | :destruction => 0
+  }
+}
+
+// Where the notes come from. Like the other specs here, it's written without `transfers`, so that a
+// slip there can't change the claims too.
+pub spec fn Movement.source(self) -> Place {
+  branch = @branch_id else return :press
+  match @kind {
+    :opening | :printing => :press
+    :shipment | :issue => :ready(@from_branch_id else branch)
+    :arrival => :transit(branch)
+    :deposit => :circulation
+    :sorting => :unsorted(branch)
+    :destruction => :worn(branch)
   }
 }
 
@@ -89,12 +97,44 @@ pub spec fn Movement.can_be_taken_back(self, held: Books) -> Bool {
   }
 }
 
+// Whether it's for a cashier of that branch to record.
+pub spec fn Movement.is_work_of(self, branch: Int) -> Bool {
+  match @kind {
+    :opening | :printing => false
+    :shipment => @from_branch_id == branch
+    :arrival | :issue | :deposit | :sorting | :destruction => @branch_id == branch
+  }
+}
+
 pub fn Movement.applied_to(self, before: Books) -> Books {
-  claim succeeds == (@notes <= @available(before))
+  claim succeeds == (@notes <= before.held(@source()))
+
+  // A refusal says what's left there, which for a sorting may be after its reusable notes have
+  // gone.
+  claim if fails too_few {
+    (held, reusable) = (before.held(@source()), @notes - (@worn else 0))
+    too_few.place == @source()
+      and too_few.held == if held < reusable { held } else { held - reusable }
+  }
+
   claim every place: Place {
     if succeeds {
       result.held(place)
         == before.held(place) + @transfers().sum(transfer => books.gain(transfer, place))
+    }
+  }
+
+  claim if succeeds {
+    result.circulating == before.circulating + @circulation_change()
+  }
+
+  // All that a cashier can do to another branch's vault is to send it notes.
+  claim every own: Int {
+    every other: Int {
+      if succeeds and @is_work_of(own) and other != own {
+        (was, now) = (before.vault(other), result.vault(other))
+        now.in_transit >= was.in_transit and now == Vault { ..was, in_transit: now.in_transit }
+      }
     }
   }
 

@@ -1,4 +1,4 @@
-import ./books { TooFew, Vault }
+import ./books { TooFew }
 
 fn at_branch(kind: Kind, notes: Quantity, worn: Count? = none) -> Movement {
   Movement {

@@ -22,7 +22,7 @@ data NewOpening is Json { denomination_id: Int, branch_id: Int?, notes: Quantity
 
 fn add_opening(economist: Economist, edit tx: Tx, new: NewOpening) -> Created<Entry> {
   if new.branch_id is some(id) { directory.require_branch(edit tx, id) }
-  Created(ledger.record(edit tx, access.account_id(economist.caller), Movement {
+  Created(ledger.record_for_economist(edit tx, economist, Movement {
     kind: :opening,
     denomination_id: new.denomination_id,
     day: wire.day_or_today(new.day),

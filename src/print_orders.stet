@@ -88,7 +88,7 @@ fn add_printing(economist: Economist, edit tx: Tx, new: NewPrinting) -> Created<
     fail error.conflict("That order has only {left} notes left to print.", code: "over_order")
   }
 
-  Created(ledger.record(edit tx, access.account_id(economist.caller), Movement {
+  Created(ledger.record_for_economist(edit tx, economist, Movement {
     kind: :printing,
     denomination_id: order.denomination_id,
     day: wire.day_or_today(new.day),

@@ -26,7 +26,7 @@ fn send(cashier: Cashier, edit tx: Tx, new: NewShipment) -> Created<Entry> {
   }
 
   directory.require_branch(edit tx, new.to_branch_id)
-  Created(ledger.record(edit tx, cashier.id, Movement {
+  Created(ledger.record_for_cashier(edit tx, cashier, Movement {
     kind: :shipment,
     denomination_id: new.denomination_id,
     day: wire.day_or_today(new.day),
@@ -42,7 +42,7 @@ fn receive(cashier: Cashier, edit tx: Tx, new: NewArrival) -> Created<Entry> {
   sent_here = access.journal_at(cashier).where("kind in ('shipment', 'printing')")
   sent = tx.find<Entry>(sent_here, new.movement_id)
     else fail error.not_found("Nothing with that id was sent to this branch.")
-  Created(ledger.record(edit tx, cashier.id, Movement {
+  Created(ledger.record_for_cashier(edit tx, cashier, Movement {
     kind: :arrival,
     denomination_id: sent.movement.denomination_id,
     day: wire.day_or_today(new.day),
