@@ -25,7 +25,7 @@ pub fn add_routes(edit router: http.Router<Text>) {
 
 fn show_life(economist: Economist, edit tx: Tx, id: Int) -> Life {
   policy = denominations.find(edit tx, id).policy
-  circulating = ledger.read_books(edit tx, id).circulating
+  circulating = ledger.read_books(edit tx, economist, id).circulating
   past = history.read(edit tx, economist, id, circulating, wire.today())
   life.estimate(past.circulation, past.destroyed, policy.assumed_life_days)
 }
@@ -57,7 +57,7 @@ fn propose_for(
   today: Date,
 ) -> ProposalLine {
   id = denomination.id
-  books = ledger.read_books(edit tx, id)
+  books = ledger.read_books(edit tx, economist, id)
   past = history.read(edit tx, economist, id, books.circulating, today)
   seasons = holidays.seasons_of(edit tx, economist, id)
   on_order = print_orders.outstanding(edit tx, economist, id, today.year + 1)
@@ -161,7 +161,7 @@ fn shortages_of(
   today: Date,
 ) -> List<Shortage> {
   id = denomination.id
-  books = ledger.read_books(edit tx, id)
+  books = ledger.read_books(edit tx, economist, id)
   past = history.read(edit tx, economist, id, books.circulating, today)
   seasons = holidays.seasons_of(edit tx, economist, id)
   branches = history.turnovers(edit tx, economist, id, today)

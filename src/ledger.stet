@@ -36,7 +36,12 @@ pub fn open_books(edit tx: Tx, denomination_id: Int) {
   tx.execute("insert into {access.supplies_for_ledger()} (id) values ({denomination_id})")
 }
 
-pub fn read_books(edit tx: Tx, denomination_id: Int) -> Books {
+// The books have every branch's figures, so a cashier's route can't ask for them.
+pub fn read_books(edit tx: Tx, _: Economist, denomination_id: Int) -> Books {
+  load_books(edit tx, denomination_id)
+}
+
+fn load_books(edit tx: Tx, denomination_id: Int) -> Books {
   supply = error.found(tx.find<Supply>(access.supplies_for_ledger(), denomination_id))
   rows = tx.all<VaultRow>(
     "select * from {access.vaults_for_ledger()} where denomination_id = {denomination_id}"
@@ -47,10 +52,12 @@ pub fn read_books(edit tx: Tx, denomination_id: Int) -> Books {
 }
 
 // All changes to a denomination's books and journal take turns, by taking this lock first.
-fn lock(edit tx: Tx, denomination_id: Int) {
+fn lock_books(edit tx: Tx, denomination_id: Int) -> Books {
   if tx.find_for_update<Supply>(access.supplies_for_ledger(), denomination_id) is none {
     fail error.not_found("There's no such denomination.")
   }
+
+  load_books(edit tx, denomination_id)
 }
 
 // This runs before the books are checked, so that how long a refusal takes doesn't say which check
@@ -125,10 +132,9 @@ pub fn record_for_economist(edit tx: Tx, economist: Economist, movement: Movemen
 }
 
 fn record(edit tx: Tx, account_id: Int, movement: Movement) -> Entry {
-  lock(edit tx, movement.denomination_id)
+  before = lock_books(edit tx, movement.denomination_id)
   if movement.settles_id is some(id) { settle(edit tx, id, movement.day) }
 
-  before = read_books(edit tx, movement.denomination_id)
   since = extremes_since(edit tx, movement, before.circulating)
   save_books(edit tx, movement.denomination_id, before, refusals.apply(movement, before, since))
 
@@ -147,7 +153,7 @@ fn record(edit tx: Tx, account_id: Int, movement: Movement) -> Entry {
 // Undoes a movement that was recorded by mistake. It stays in the journal, but counts for nothing.
 pub fn void(edit tx: Tx, account_id: Int, id: Int) -> Entry {
   movement = read_entry(edit tx, id).movement
-  lock(edit tx, movement.denomination_id)
+  before = lock_books(edit tx, movement.denomination_id)
 
   // The status may have changed while this waited for the lock.
   status = read_entry(edit tx, id).status
@@ -159,7 +165,6 @@ pub fn void(edit tx: Tx, account_id: Int, id: Int) -> Entry {
     fail error.conflict("Void its sorting or its arrival first.", code: "settled")
   }
 
-  before = read_books(edit tx, movement.denomination_id)
   since = extremes_since(edit tx, movement, before.circulating)
   after = refusals.undo(movement, before, since) catch refusal { fail refusal.in_full() }
   save_books(edit tx, movement.denomination_id, before, after)

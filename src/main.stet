@@ -17,9 +17,26 @@ import ./directory
 import ./forecasts
 import ./holidays
 import ./journal
+import ./ledger
 import ./positions
 import ./print_orders
+import ./refusals
 import ./shipments
+
+// Books are only saved over those that were read under their lock, in the same transaction.
+claim before ledger.save_books(_, id, was, _) inside db.change {
+  any ledger.lock_books(_, locked_id) returned locked { locked_id == id and identical(locked, was) }
+}
+
+// What's saved is the result of a movement or a void that those books allow.
+claim before ledger.save_books(_, _, was, now) inside db.change {
+  (any refusals.apply(_, given, _) returned allowed {
+    identical(given, was) and identical(allowed, now)
+  })
+    or (any refusals.undo(_, given, _) returned allowed {
+      identical(given, was) and identical(allowed, now)
+    })
+}
 
 fn add_routes(edit router: http.Router<Text>) {
   accounts.add_routes(edit router)

@@ -64,8 +64,8 @@ fn position_of(books: Books) -> Position {
   }
 }
 
-fn show_position(_: Economist, edit tx: Tx, id: Int) -> Position {
-  position_of(ledger.read_books(edit tx, id))
+fn show_position(economist: Economist, edit tx: Tx, id: Int) -> Position {
+  position_of(ledger.read_books(edit tx, economist, id))
 }
 
 fn list_vaults(viewer: Viewer, paging: Paging) -> Page<VaultRow> {
