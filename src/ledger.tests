@@ -1,6 +1,10 @@
+import json
 import keys
-import server/scenarios
-import ./scene { created, open_for_business, with_server }
+import random
+import server/scenarios { Reply }
+import ./scene { Staff, created, open_for_business, with_server }
+import ./history
+import ./wire
 
 with scenarios
 with Keys, keys.KeyChecks = scene.secrets()
@@ -16,5 +20,153 @@ test "notes can't have come back before they went out" {
     _ = created(scene.issue(ann, bundles: 5))
     refusal = scene.void(issue_id)
     expect refusal.contains("impossible_history") and refusal.contains("leave -1 notes")
+  })
+}
+
+// ## A plain model
+// It keeps only the journal, and allows whatever leaves that making sense as a whole.
+
+data Line {
+  id: Int = 0,
+  kind: Kind,
+  branch: Int,  // It's 0 for circulation's opening. A shipment comes from the other branch.
+  days_ago: Int,
+  notes: Int,
+  worn: Int = 0,
+  settles: Int? = none,
+}
+
+fn total(lines: [Line], kind: Kind, branch: Int? = none) -> Int {
+  lines
+    .filter(line => line.kind == kind and (branch is none or branch == line.branch))
+    .sum(line => line.notes)
+}
+
+fn circulating(lines: [Line], days_ago: Int) -> Int {
+  by_then = lines.filter(line => line.days_ago >= days_ago)
+  total(by_then, :opening, 0) + total(by_then, :issue) - total(by_then, :deposit)
+}
+
+// Returns the notes that are in transit, ready, unsorted and worn.
+fn stock(lines: [Line], at: Int) -> List<Int> {
+  worn = lines.filter(line => line.branch == at).sum(line => line.worn)
+  gained = total(lines, :opening, at) + total(lines, :arrival, at) + total(lines, :sorting, at)
+  [
+    total(lines, :printing, at) + total(lines, :shipment, at) - total(lines, :arrival, at),
+    gained - worn - total(lines, :issue, at) - total(lines, :shipment, 3 - at),
+    total(lines, :deposit, at) - total(lines, :sorting, at),
+    worn - total(lines, :destruction, at),
+  ]
+}
+
+fn makes_sense(lines: [Line]) -> Bool {
+  (stock(lines, 1) + stock(lines, 2)).all(notes => notes >= 0)
+    and lines.all(line => circulating(lines, line.days_ago) >= 0)
+    and lines.all(line => {
+      id = line.settles else return true
+      lines.count(other => other.settles == id) == 1
+        and lines.any(settled => settled.id == id and settled.days_ago >= line.days_ago)
+    })
+}
+
+fn life_days(lines: [Line]) -> Int {
+  levels = List.filled_by(365, days_ago => circulating(lines, days_ago))
+  destroyed = total(lines.filter(line => line.days_ago < 365), :destruction)
+  has_90_days = levels[89..].any(notes => notes > 0)
+  if has_90_days and destroyed > 0 { max(levels.sum() / destroyed, 1) } else { 1000 }
+}
+
+// The days fall on both sides of the opening balances, and of the start of the last year.
+fn random_line(edit rng: random.Rng, lines: [Line]) -> Line {
+  days_ago = [0, 0, 1, 200, 364, 365, 425][rng.below(7)]
+  sent = lines.filter(line => line.kind is :deposit | :shipment | :printing)
+  if rng.below(3) == 0 and rng.choice(sent.last_items(3)) is some(line) {
+    settling = Line { ..line, id: 0, kind: :arrival, days_ago, settles: line.id }
+    if line.kind != :deposit { return settling }
+    return Line { ..settling, kind: :sorting, worn: line.notes * rng.below(5) / 4 }
+  }
+
+  Line {
+    kind: [Kind.issue, :deposit, :destruction, :shipment, :printing][rng.below(5)],
+    branch: 1 + rng.below(2),
+    days_ago,
+    notes: [100, 500, 2000, 5000][rng.below(4)],
+  }
+}
+
+fn send(staff: Staff, line: Line) -> Reply {
+  cashiers = [staff.ann, staff.bo]
+  (here, there) = (cashiers[line.branch - 1], cashiers[2 - line.branch])
+  dated = json.object().put("day", history.days_after(wire.today(), -line.days_ago))
+  tens = dated.put("denomination_id", 1)
+  (client, path, body) = match line.kind {
+    :issue => (here, "/issues", tens.put("bank_id", 1).put("bundles", line.notes / 100))
+    :deposit => (here, "/deposits", tens.put("bank_id", 1).put("notes", line.notes))
+    :destruction => (here, "/destructions", tens.put("notes", line.notes))
+    :shipment =>
+      (there, "/shipments", tens.put("to_branch_id", line.branch).put("notes", line.notes))
+    :printing => (
+      staff.eve,
+      "/printings",
+      dated.put("order_id", 1).put("to_branch_id", line.branch).put("notes", line.notes),
+    )
+    :arrival => (here, "/arrivals", dated.put("movement_id", line.settles))
+    :sorting => (
+      here,
+      "/sortings",
+      dated
+        .put("deposit_id", line.settles)
+        .put("reusable", line.notes - line.worn)
+        .put("worn", line.worn),
+    )
+    :opening => panic("the scene has recorded those")
+  }
+
+  client.post(path, body.finish())
+}
+
+fn expect_figures(staff: Staff, lines: [Line]) {
+  position = staff.eve.get("/denominations/1/position")
+  expect position.int_at("printed") == total(lines, :opening) + total(lines, :printing)
+  expect position.int_at("in_circulation") == circulating(lines, 0)
+  expect position.int_at("destroyed") == total(lines, :destruction)
+  expect staff.eve.get("/denominations/1/life").int_at("days") == life_days(lines)
+
+  vaults = staff.eve.get("/vaults")
+  for i in 0..vaults.int_at("items.size") {
+    expect ["in_transit", "ready", "unsorted", "worn"].map(
+      name => vaults.int_at("items.{i}.notes.{name}")
+    ) == stock(lines, vaults.int_at("items.{i}.branch_id"))
+  }
+}
+
+test "the server takes just the movements and voids that a plain journal does" (seed: u32) {
+  set_time_limit(120s)
+  with_server(() => {
+    staff = open_for_business()
+    _ = created(scene.place_order(staff.eve, 2027, batches: 1000))
+    var rng = random.new(seed)
+    var lines: List<Line> = [
+      Line { id: 1, kind: :opening, branch: 0, days_ago: 424, notes: 10_000 },
+      Line { id: 2, kind: :opening, branch: 1, days_ago: 424, notes: 2000 },
+    ]
+
+    for step in 1..=60 {
+      if rng.below(4) == 0 and rng.choice(lines.last_items(6))?.id is some(id) {
+        rest = lines.filter(line => line.id != id)
+        expect scene.void(id).status() == if makes_sense(rest) { 200 } else { 409 }
+        if makes_sense(rest) { lines = rest }
+      } else {
+        line = random_line(edit rng, lines)
+        reply = send(staff, line)
+        if makes_sense(lines + [line]) {
+          lines.push(Line { ..line, id: created(reply) })
+        } else {
+          expect reply.status() == 409
+        }
+      }
+
+      if step % 10 == 0 { expect_figures(staff, lines) }
+    }
   })
 }
