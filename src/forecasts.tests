@@ -163,3 +163,31 @@ test "shortages of all the denominations are ranked together, and ties go by bra
     expect shortages(staff.eve) == ["North 2027-03-02", "South 2027-03-02", "North 2027-03-21"]
   })
 }
+
+test "a vault's rates start at its first issue or sorting in the last 365 days" {
+  with_server(() => {
+    staff = open_for_business()
+    _ = created(scene.issue(staff.ann, bundles: 18, day: "2026-03-01"))
+    _ = created(scene.deposit(staff.ann, 5, day: "2026-06-01"))
+    expect scene.void(created(scene.issue(staff.ann, 1, day: "2026-07-01"))).status() == 200
+    _ = created(scene.issue(staff.ann, bundles: 1))
+    expect shortages(staff.eve) == ["North 2027-03-03"]
+
+    // South's last 100 notes go as slowly as its first, which took 365 days.
+    _ = created(staff.eve.post("/openings", `{"denomination_id":1,"branch_id":2,"notes":200}`))
+    _ = created(scene.issue(staff.bo, bundles: 1, day: "2026-03-02"))
+    expect shortages(staff.eve) == ["North 2027-03-03", "South 2028-03-01"]
+  })
+}
+
+test "one denomination's orders and movements don't count toward another's" {
+  with_server(() => {
+    staff = open_for_business()
+    before = staff.eve.get("/proposal").json_at("items.0")
+    _ = created(staff.eve.post("/denominations", scene.tens.replace(`value": 10`, `value": 50`)))
+    _ = created(staff.eve.post("/openings", `{"denomination_id":2,"notes":50000}`))
+    _ = created(staff.eve.post("/print-orders", `{"denomination_id":2,"year":2028,"batches":9}`))
+    expect staff.eve.get("/proposal").json_at("items.0") == before
+    expect scene.deposit(staff.ann, 10_000, day: "2027-02-01").status() == 201
+  })
+}
