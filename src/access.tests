@@ -1,3 +1,4 @@
+import server/access_test { Customer }
 import server/scenarios { TestClient, anonymous }
 import ./scene { open_for_business, with_server }
 
@@ -62,4 +63,25 @@ test "each route refuses strangers, and the roles that it isn't for" {
       expect status_of(anonymous(), route) == 401
     }
   })
+}
+
+fn set_up_branch(name: Str) -> Customer {
+  cashier = scene.add_cashier("{name}'s cashier", scene.add_branch(name))
+  Customer {
+    people: [cashier],
+    staff: [scene.admin()],
+    refused: [
+      (cashier, "GET /* except /branches /banks /denominations /vaults /movements /healthz"),
+      (
+        cashier,
+        "POST PUT PATCH DELETE /* except /issues /deposits /sortings /destructions /shipments /arrivals",
+      ),
+    ],
+  }
+}
+
+// This finds the routes for itself, so it also covers one that's missing from the lists above.
+test "a cashier is refused every route that isn't meant for them" {
+  set_time_limit(5m)
+  access_test.run(with_server, set_up_branch, [:shared("/*")])
 }

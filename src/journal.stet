@@ -33,6 +33,4 @@ fn list(viewer: Viewer, filter: Filter, paging: Paging) -> Page<Entry> {
   db.page<Entry>(rows, "id desc", paging.page())
 }
 
-fn void_movement(admin: Admin, edit tx: Tx, id: Int) -> Entry {
-  ledger.void(edit tx, access.account_id(http.caller_of_staff(admin)), id)
-}
+fn void_movement(admin: Admin, edit tx: Tx, id: Int) -> Entry { ledger.void(edit tx, admin, id) }

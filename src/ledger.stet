@@ -4,8 +4,9 @@ import json { Json }
 import sql { Row }
 import time { Date }
 import server/db { Tx }
+import server/http
 import server/row
-import ./access { Cashier, Economist }
+import ./access { Admin, Cashier, Economist }
 import ./books { Books, Count, Vault }
 import ./movement { Kind, Movement }
 import ./refusals { Extremes, Refusal }
@@ -151,7 +152,8 @@ fn record(edit tx: Tx, account_id: Int, movement: Movement) -> Entry {
 }
 
 // Undoes a movement that was recorded by mistake. It stays in the journal, but counts for nothing.
-pub fn void(edit tx: Tx, account_id: Int, id: Int) -> Entry {
+pub fn void(edit tx: Tx, admin: Admin, id: Int) -> Entry {
+  account_id = access.account_id(http.caller_of_staff(admin))
   movement = read_entry(edit tx, id).movement
   before = lock_books(edit tx, movement.denomination_id)
 
