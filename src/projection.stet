@@ -102,20 +102,6 @@ pub spec fn demand(baseline: Int, growth: Growth, days_ahead: Int, uplift: Margi
   baseline * (365 * 1000 + growth.units * days_ahead) * (1000 + uplift.units)
 }
 
-proof fn demand_rises_with_uplift(
-  baseline: Count,
-  growth: Growth,
-  days_ahead: Int,
-  lower: Margin,
-  higher: Margin,
-) {
-  require 0 <= days_ahead < max_days
-
-  claim if lower <= higher {
-    demand(baseline, growth, days_ahead, lower) <= demand(baseline, growth, days_ahead, higher)
-  }
-}
-
 // Growth is in a straight line, and the result is rounded up.
 pub fn level(baseline: Count, growth: Growth, days_ahead: Int, uplift: Margin) -> Level {
   require 0 <= days_ahead < max_days
@@ -149,8 +135,6 @@ pub fn Outlook.levels(self, growth: Growth) -> List<Level> {
         notes * parts_of_a_note >= demand(@baseline, growth, day, uplift)
       }
     }
-  } by {
-    demand_rises_with_uplift(@baseline, growth, day, uplift, @uplifts[day])
   }
 
   var levels = List.filled_by(@uplifts.size, day => level(@baseline, growth, day, @uplifts[day]))
