@@ -77,14 +77,39 @@ NOTES.md has the finer rules, and the open questions.
 
 ## What's proved, and what isn't
 
-Proved, of the code that does the arithmetic:
+No proof sees what a SQL statement does. So each starts from the figures that were read from the database, and ends before they're saved or written as JSON. None says that a request can't end in a panic.
+
+### Proved
+
+The books:
 
 - A denomination's books, and the position made from them, always balance: printed notes equal those in vaults, in transit, in circulation and destroyed.
-- A transfer between two places moves exactly its notes, and is refused just when there are too few.
-- The books allow an issue just when the vault has enough ready notes. A deposit makes no note ready, and a sorting makes only its reusable notes ready. Voids apart, only a sorting reduces the unsorted notes, and worn notes only leave for the shredder.
-- For a given projection and life, the order covers the peak, the reserve and the wear, in the fewest whole batches that do, without counting on unsorted or worn notes.
-- For a given history, the life follows the formula above, rounded down to whole days, and to no less than one.
+- The books allow a movement just when the place that it draws on has enough notes, and a void just when the places that received them still do. Either also has to keep circulation since its day between zero and a trillion. Finding the lowest and highest since that day is only tested.
+- Only ready notes can be issued or shipped. Voids apart, notes only become ready by an opening balance, by arriving where they were sent, or by being sorted as reusable. They only leave transit by arriving, only a sorting reduces the unsorted notes, and worn notes only leave for the shredder.
+- Undoing a movement straight away leaves every place as it was.
+- Every route that saves the books has called for their lock in the same transaction, and saves the result of a movement or a void that they allowed.
 
-Postgres checks at every commit that the stored books balance, that no place holds fewer than zero notes, and that each vault's unsorted and incoming notes match its pending deposits and shipments.
+The forecasts, given the books, the last year's history, the holidays, the open orders and each vault's rates:
 
-The rest is only tested. That includes roles, retries, cashiers working at once, sorting and receiving only once, reading the history and the open orders from the database, the projection's exact figures, and the shortages. test/trading_year.py runs a year of trading through two real servers, and compares the reports with a plain model.
+- The life follows the formula above, rounded down to whole days, and to no less than one.
+- The projection has just the days from today through 31 December of next year. Each is the latest ordinary day's circulation, with the growth up to that day and its highest holiday, rounded up to a whole note. Today's is never less than what's out.
+- The order covers every one of those days and holidays, plus the reserve and the wear, in the fewest whole batches that do, without counting on unsorted or worn notes. `peak_day` is a day on which the peak falls.
+- A vault runs short on the first day, from tomorrow, that its ready notes can't meet the demand described above. Each denomination's list has every such vault and no other, and the sort puts the soonest first. Gathering the denominations into one report is only tested.
+
+Cashiers:
+
+- A cashier only records their own branch's movements, and all that those can do to another vault is to send it notes. Finding the cashier's branch, and that what they sort or receive belongs to it, is only tested.
+- When the books refuse a cashier, the refusal is the same whatever is in circulation or in other vaults. Whether they're refused depends only on their own vault, and on whether the movement fits with circulation. NOTES.md says what that still tells them. Nothing checks how long a reply takes.
+
+### Checked by Postgres at every commit
+
+- The stored books balance, and no place holds fewer than zero notes.
+- Every figure in them equals the total of the movements that aren't void. That includes circulation as the life's history adds it up. A trigger keeps those totals, and is only tested. The server won't upgrade a database whose books already disagree with its journal.
+- Each vault's unsorted and incoming notes match its pending deposits and shipments. A sorting or an arrival covers the whole of one of those, and only once.
+- A movement is never deleted or rewritten. Only its status changes, and a void is final.
+
+### Only tested
+
+- The other refusals, such as for a miscount, a date, or a printing beyond its order, and the queries behind the reports. Random movements, late entries and voids are compared with a plain journal. test/trading_year.py runs a year of trading through two real servers, and compares the reports with a plain model.
+- Roles, retries, and cashiers working at once.
+- Which rows a cashier sees. One test runs every route twice, with another branch having issued different amounts, and the cashier's replies have to be the same.
