@@ -99,7 +99,7 @@ The forecasts, given the books, the last year's history, the holidays, the open 
 Cashiers:
 
 - A cashier only records their own branch's movements, and all that those can do to another vault is to send it notes. Finding the cashier's branch, and that what they sort or receive belongs to it, is only tested.
-- When the books refuse a cashier, the refusal is the same whatever is in circulation or in other vaults. Whether they're refused depends only on their own vault, and on whether the movement fits with circulation. NOTES.md says what that still tells them. Nothing checks how long a reply takes.
+- When the books refuse a cashier, the refusal is the same whatever is in circulation or in other vaults. Whether they're refused depends only on their own vault, and on whether the movement fits with circulation. NOTES.md says what that still tells them. That the routes send this refusal is only tested, and nothing checks how long a reply takes.
 
 ### Checked by Postgres at every commit
 

@@ -16,6 +16,7 @@ pub fn apply(movement: Movement, before: Books, since: Extremes) -> Books {
   claim succeeds
     == (movement.notes <= before.held(movement.source())
       and stays_possible(since, movement.circulation_change()))
+  claim if succeeds { identical(result, movement.applied_to(before)) }
 
   after = movement.applied_to(before) catch too_few { fail Refusal.too_few(too_few) }
   check_history(since, after.circulating - before.circulating)
@@ -26,6 +27,7 @@ pub fn undo(movement: Movement, before: Books, since: Extremes) -> Books {
   claim succeeds
     == (movement.can_be_taken_back(before)
       and stays_possible(since, -movement.circulation_change()))
+  claim if succeeds { identical(result, movement.undone_from(before)) }
 
   after = movement.undone_from(before) catch too_few { fail Refusal.too_few(too_few) }
   check_history(since, after.circulating - before.circulating)
