@@ -1,5 +1,6 @@
 import keys
-import server/scenarios { anonymous }
+import tasks
+import server/scenarios { anonymous, wait }
 import ./scene { add_branch, add_cashier, add_economist, admin, with_server }
 
 with scenarios
@@ -32,5 +33,20 @@ test "a revoked token stops working" {
     expect eve.get("/branches").status() == 200
     expect admin().delete("/accounts/2/token").status() == 204
     expect eve.get("/branches").status() == 401
+  })
+}
+
+test "a dismissed admin can't get a new token from a request that they had begun" {
+  with_server(() => {
+    mal = scene.add_admin("mal").with_slow_body(2s)
+    (held, revoked) = tasks.all(
+      () => mal.post("/accounts/2/token", `{}`).status(),
+      () => {
+        wait(1s)
+        admin().delete("/accounts/2/token").status()
+      },
+    )
+
+    expect (held, revoked) == (401, 204)
   })
 }

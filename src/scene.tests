@@ -35,6 +35,10 @@ fn add_account(name: Str, body: Str) -> TestClient {
   with_token(name, admin().post("/accounts/{id}/token", "").text_at("token"))
 }
 
+pub fn add_admin(name: Str) -> TestClient {
+  add_account(name, json.object().put("name", name).put("role", "admin").finish())
+}
+
 pub fn add_economist(name: Str) -> TestClient {
   add_account(name, json.object().put("name", name).put("role", "economist").finish())
 }
