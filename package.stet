@@ -9,3 +9,6 @@ limits src/main.stet
   only src/access may use server/tables
   only src/ledger may use src/access.supplies_for_ledger, src/access.vaults_for_ledger, src/access.journal_for_ledger
   nobody may use db.unchecked
+
+  // These callers are only checked when a request begins. Those in src/access.stet are checked again.
+  nobody may use http.SignedIn.admit, http.Staff.admit, verbs.HasRole.admit

@@ -1,5 +1,6 @@
+import tasks
 import server/access_test { Customer }
-import server/scenarios { TestClient, anonymous }
+import server/scenarios { TestClient, anonymous, wait }
 import ./scene { open_for_business, with_server }
 
 with scenarios
@@ -61,6 +62,36 @@ test "each route refuses strangers, and the roles that it isn't for" {
     for route in for_cashiers { expect status_of(scene.admin(), route) == 403 }
     for route in for_cashiers + for_economists + for_admins + for_everyone {
       expect status_of(anonymous(), route) == 401
+    }
+  })
+}
+
+// The body is still on its way when the token ends, so sign-in has already accepted that.
+test "no write goes through once its token has been revoked or replaced" {
+  method = each("DELETE", "POST")
+  with_server(() => {
+    _ = open_for_business()
+    var account_id = 4
+    for route in for_cashiers + for_economists + for_admins {
+      [verb, path] = route.words().list() else panic("that's not a route")
+      if verb == "GET" { continue }
+
+      account_id += 1
+      leaver = if for_cashiers.has(route) {
+        scene.add_cashier("cy", 1)
+      } else {
+        scene.add_admin("al")
+      }
+
+      (held, _) = tasks.all(
+        () => leaver.with_slow_body(2s).call(verb, path, `{}`),
+        () => {
+          wait(1s)
+          scene.admin().call(method, "/accounts/{account_id}/token", "")
+        },
+      )
+
+      expect (route, held.status()) == (route, 401)
     }
   })
 }
