@@ -19,41 +19,80 @@ pub type Role = cashier | economist | admin
 pub Role is Json
 pub Role is Row
 
-pub type Admin = Staff<Text>
-
-// An economist or an admin.
-pub type Economist = verbs.HasRole<Text, 1>
-expect Int(Role.economist) == 1
-
 // The first migration adds this account, which is an admin.
-const admin_id: Str = "1"
+const first_admin_id = 1
+
+// The first admin's token is a setting. Every other is stored, as its hash.
+pub type Login { account_id: Int, token_hash: [u8; 32]? }
+
+fn Login.name(self) -> Text { "{@account_id}" }
 
 data TokenOwner is Row { id: Int, role: Role }
 
-// The admin's token is a setting. Every other is stored, as its hash.
-pub fn sign_in(request: http.SignInRequest, admin_token: keys.Key) -> auth.SignIn<Text> {
+pub fn sign_in(request: http.SignInRequest, admin_token: keys.Key) -> auth.SignIn<Login> {
   proof = auth.verify_key("ADMIN_TOKEN", request.bearer(), admin_token) catch e {
     return auth.key_unavailable(e)
   }
 
   if proof is not none {
-    return auth.by_proof_lookup(proof, _ => :found(copy admin_id, Int(Role.admin)))
+    first_admin = Login { account_id: first_admin_id, token_hash: none }
+    return auth.by_proof_lookup_with_id(
+      proof,
+      _ => :found(first_admin, Int(Role.admin)),
+      Login.name,
+    )
   }
 
-  auth.by_hash(request.bearer(), hash => {
+  auth.by_hash_with_id(request.bearer(), hash => {
     owner = Accounts.whole().find_by_token<TokenOwner>("token_hash", hash) else return :unknown
-    :found("{owner.id}", Int(owner.role))
-  })
+    :found(Login { account_id: owner.id, token_hash: hash }, Int(owner.role))
+  }, Login.name)
 }
 
-pub fn account_id(caller: SignedIn<Text>) -> Int {
-  caller.id.to_int() else panic("sign_in names each caller by their account's id")
+// `sign_in` runs before a request's body arrives, so its token may since have ended. In a write,
+// this also holds the lock that `set_token` needs, so the token lasts until the commit.
+fn confirm_token(caller: SignedIn<Login>, edit tx: Tx) {
+  hash = caller.id.token_hash else return
+  tx.lock(caller.owner())
+  own_account = Accounts.readable(caller.owner())
+  if tx.one<Int>("select id from {own_account} where token_hash = {hash}") is none {
+    fail error.new(401, "That token no longer works.")
+  }
+}
+
+// Ends the account's token, once any write that's using it has finished. Fails with 404 if there's
+// no such account.
+pub fn set_token(edit tx: Tx, admin: Admin, account_id: Int, hash: [u8; 32]?) {
+  tx.lock(http.owner_for(admin.staff, "{account_id}"))
+  tx.must_change("update {accounts(admin)} set token_hash = {hash} where id = {account_id}")
+}
+
+pub check Admin { pub readonly id: Int, staff: Staff<Login> }
+
+pub Admin is verbs.Caller<Login> {
+  checks = ["admin"]
+  fn admit(take by: Staff<Login>, _given: (), edit tx: Tx) -> Admin {
+    confirm_token(http.caller_of_staff(by), edit tx)
+    Admin { id: by.id.account_id, staff: by }
+  }
+}
+
+// An economist or an admin.
+pub check Economist { pub readonly id: Int }
+
+pub Economist is verbs.Caller<Login> {
+  checks = ["economist"]
+  role = Int(Role.economist)
+  fn admit(take by: SignedIn<Login>, _given: (), edit tx: Tx) -> Economist {
+    confirm_token(by, edit tx)
+    Economist { id: by.id.account_id }
+  }
 }
 
 data Posting is Row { branch_id: Int? }
 
 // A constraint gives every cashier a branch, and nobody else.
-fn branch_of(caller: SignedIn<Text>, edit tx: Tx) -> Int? {
+fn branch_of(caller: SignedIn<Login>, edit tx: Tx) -> Int? {
   row.required(
     tx.one<Posting>("select branch_id from {Accounts.readable(caller.owner())}")
   ).branch_id
@@ -61,20 +100,22 @@ fn branch_of(caller: SignedIn<Text>, edit tx: Tx) -> Int? {
 
 pub check Cashier { pub readonly id: Int, pub readonly branch_id: Int }
 
-pub Cashier is verbs.Caller<Text> {
+pub Cashier is verbs.Caller<Login> {
   checks = ["cashier"]
-  fn admit(take by: SignedIn<Text>, _given: (), edit tx: Tx) -> Cashier {
+  fn admit(take by: SignedIn<Login>, _given: (), edit tx: Tx) -> Cashier {
+    confirm_token(by, edit tx)
     branch_id = branch_of(by, edit tx) else fail error.forbidden("Only a cashier may do that.")
-    Cashier { id: account_id(by), branch_id }
+    Cashier { id: by.id.account_id, branch_id }
   }
 }
 
 // Anyone who's signed in. If they have a branch, it's the only one that they see.
 pub check Viewer { branch_id: Int? }
 
-pub Viewer is verbs.Caller<Text> {
+pub Viewer is verbs.Caller<Login> {
   checks = ["own branch"]
-  fn admit(take by: SignedIn<Text>, _given: (), edit tx: Tx) -> Viewer {
+  may_write = false
+  fn admit(take by: SignedIn<Login>, _given: (), edit tx: Tx) -> Viewer {
     Viewer { branch_id: branch_of(by, edit tx) }
   }
 }
@@ -89,7 +130,7 @@ Accounts is tables.OfMember {
 }
 
 pub fn accounts(admin: Admin) -> sql.Writable<Accounts, sql.Everyone> {
-  Accounts.whole().for_staff(admin)
+  Accounts.whole().for_staff(admin.staff)
 }
 
 pub type Branches {}

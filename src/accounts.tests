@@ -1,6 +1,7 @@
 import keys
 import tasks
 import server/scenarios { anonymous, wait }
+import server/test_db
 import ./scene { add_branch, add_cashier, add_economist, admin, with_server }
 
 with scenarios
@@ -48,5 +49,22 @@ test "a dismissed admin can't get a new token from a request that they had begun
     )
 
     expect (held, revoked) == (401, 204)
+  })
+}
+
+test "an admin who replaces their token just as it's revoked is left with none" {
+  set_time_limit(120s)
+  with_server(() => {
+    mal = scene.add_admin("mal")
+    (_, revoked) = simulate(
+      only: [],
+      () => tasks.all(
+        () => mal.post("/accounts/2/token", ""),
+        () => admin().delete("/accounts/2/token"),
+      ),
+    )
+
+    expect revoked.status() == 204
+    expect test_db.rows("select id from account where token_hash is not null").is_empty()
   })
 }

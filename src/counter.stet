@@ -13,7 +13,7 @@ import ./ledger { Entry }
 import ./movement { Movement }
 import ./wire
 
-pub fn add_routes(edit router: http.Router<Text>) {
+pub fn add_routes(edit router: http.Router<access.Login>) {
   router.change("POST /issues", issue)
   router.change("POST /deposits", deposit)
   router.change("POST /sortings", sort)

@@ -63,13 +63,18 @@ test "impossible amounts, unknown banks and other roles are refused" {
 test "cashiers who act at once can't overdraw a vault, sort twice or lose a movement" {
   with_server(() => {
     staff = open_for_business()
-    cashiers = [staff.ann, scene.add_cashier("cy", 1)]
-    issues = tasks.map_index(4, i => scene.issue(cashiers[i % 2], bundles: 8).status())
+    cashiers = [
+      staff.ann,
+      scene.add_cashier("cy", 1),
+      scene.add_cashier("di", 1),
+      scene.add_cashier("ed", 1),
+    ]
+    issues = tasks.map_index(4, i => scene.issue(cashiers[i], bundles: 8).status())
     expect issues.sorted() == [201, 201, 409, 409]
 
     ids = tasks.map_index(
       4,
-      i => created(scene.deposit(if i < 2 { staff.ann } else { staff.bo }, 10)),
+      i => created(scene.deposit(if i < 3 { cashiers[i] } else { staff.bo }, 10)),
     )
     sortings =
       tasks.map_index(2, i => scene.sort(cashiers[i], ids[0], reusable: 10, worn: 0).status())

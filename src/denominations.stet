@@ -3,15 +3,15 @@ import error
 import json { Json }
 import sql { Row }
 import server/db { Page, Tx }
-import server/http { Created, SignedIn }
+import server/http { Created }
 import server/verbs { Verbs }
-import ./access { Economist }
+import ./access { Economist, Viewer }
 import ./books { Quantity }
 import ./ledger
 import ./policy { Policy }
 import ./wire { Paging }
 
-pub fn add_routes(edit router: http.Router<Text>) {
+pub fn add_routes(edit router: http.Router<access.Login>) {
   router.change("POST /denominations", add)
   router.read("GET /denominations", list)
   router.change("PATCH /denominations/:id/policy", change_policy)
@@ -54,7 +54,7 @@ fn add(economist: Economist, edit tx: Tx, new: NewDenomination) -> Created<Denom
   Created(added)
 }
 
-fn list(_: SignedIn<Text>, paging: Paging) -> Page<Denomination> {
+fn list(_: Viewer, paging: Paging) -> Page<Denomination> {
   db.page<Denomination>(access.denominations(), "id", paging.page())
 }
 

@@ -3,12 +3,12 @@ import error
 import json { Json }
 import sql { Row }
 import server/db { Page, Tx }
-import server/http { Created, SignedIn }
+import server/http { Created }
 import server/verbs { Verbs }
-import ./access { Admin }
+import ./access { Admin, Viewer }
 import ./wire { Added, Name, Paging }
 
-pub fn add_routes(edit router: http.Router<Text>) {
+pub fn add_routes(edit router: http.Router<access.Login>) {
   router.change("POST /branches", add_branch)
   router.read("GET /branches", list_branches)
   router.change("POST /banks", add_bank)
@@ -26,7 +26,7 @@ fn add_branch(admin: Admin, edit tx: Tx, new: NewEntry) -> Created<Added> {
   Created(added else fail error.conflict("A branch has that name.", code: "name_taken"))
 }
 
-fn list_branches(_: SignedIn<Text>, paging: Paging) -> Page<Entry> {
+fn list_branches(_: Viewer, paging: Paging) -> Page<Entry> {
   db.page<Entry>(access.branches(), "id", paging.page())
 }
 
@@ -44,7 +44,7 @@ fn add_bank(admin: Admin, edit tx: Tx, new: NewEntry) -> Created<Added> {
   Created(added else fail error.conflict("A bank has that name.", code: "name_taken"))
 }
 
-fn list_banks(_: SignedIn<Text>, paging: Paging) -> Page<Entry> {
+fn list_banks(_: Viewer, paging: Paging) -> Page<Entry> {
   db.page<Entry>(access.banks(), "id", paging.page())
 }
 

@@ -17,7 +17,7 @@ import ./proposal { Proposal }
 import ./shortage { is_short_on }
 import ./wire
 
-pub fn add_routes(edit router: http.Router<Text>) {
+pub fn add_routes(edit router: http.Router<access.Login>) {
   router.query("GET /denominations/:id/life", show_life)
   router.query("GET /proposal", show_proposal)
   router.query("GET /shortages", list_shortages)

@@ -13,7 +13,7 @@ import ./policy { Margin }
 import ./projection { Season }
 import ./wire { Added, Name, Paging }
 
-pub fn add_routes(edit router: http.Router<Text>) {
+pub fn add_routes(edit router: http.Router<access.Login>) {
   router.change("POST /holidays", add)
   router.read("GET /holidays", list)
   router.change("DELETE /holidays/:id", remove)

@@ -7,7 +7,7 @@ import ./ledger { Entry, Status }
 import ./movement { Kind }
 import ./wire { Paging }
 
-pub fn add_routes(edit router: http.Router<Text>) {
+pub fn add_routes(edit router: http.Router<access.Login>) {
   router.read("GET /movements", list)
   router.change("POST /movements/:id/void", void_movement)
 }

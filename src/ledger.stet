@@ -4,7 +4,6 @@ import json { Json }
 import sql { Row }
 import time { Date }
 import server/db { Tx }
-import server/http
 import server/row
 import ./access { Admin, Cashier, Economist }
 import ./books { Books, Count, Vault }
@@ -127,9 +126,7 @@ pub fn record_for_cashier(edit tx: Tx, cashier: Cashier, movement: Movement) -> 
 }
 
 pub fn record_for_economist(edit tx: Tx, economist: Economist, movement: Movement) -> Entry {
-  record(edit tx, access.account_id(economist.caller), movement) catch Refusal(refusal) {
-    fail refusal.in_full()
-  }
+  record(edit tx, economist.id, movement) catch Refusal(refusal) { fail refusal.in_full() }
 }
 
 fn record(edit tx: Tx, account_id: Int, movement: Movement) -> Entry {
@@ -153,7 +150,6 @@ fn record(edit tx: Tx, account_id: Int, movement: Movement) -> Entry {
 
 // Undoes a movement that was recorded by mistake. It stays in the journal, but counts for nothing.
 pub fn void(edit tx: Tx, admin: Admin, id: Int) -> Entry {
-  account_id = access.account_id(http.caller_of_staff(admin))
   movement = read_entry(edit tx, id).movement
   before = lock_books(edit tx, movement.denomination_id)
 
@@ -179,7 +175,7 @@ pub fn void(edit tx: Tx, admin: Admin, id: Int) -> Entry {
 
   row.required(tx.execute_one<Entry>("""
     update {access.journal_for_ledger()}
-    set status = 'void', voided_by = {account_id}, voided_at = now()
+    set status = 'void', voided_by = {admin.id}, voided_at = now()
     where id = {id} returning *
     """))
 }

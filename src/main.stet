@@ -23,6 +23,10 @@ import ./print_orders
 import ./refusals
 import ./shipments
 
+// The books and the tokens only change in a transaction that has checked its caller's token.
+claim before ledger.save_books(_, _, _, _) inside db.change { access.confirm_token returned _ }
+claim before access.set_token(_, _, _, _) inside db.change { access.confirm_token returned _ }
+
 // Books are only saved over those that were read under their lock, in the same transaction.
 claim before ledger.save_books(_, id, was, _) inside db.change {
   any ledger.lock_books(_, locked_id) returned locked { locked_id == id and identical(locked, was) }
@@ -38,7 +42,7 @@ claim before ledger.save_books(_, _, was, now) inside db.change {
     })
 }
 
-fn add_routes(edit router: http.Router<Text>) {
+fn add_routes(edit router: http.Router<access.Login>) {
   accounts.add_routes(edit router)
   directory.add_routes(edit router)
   denominations.add_routes(edit router)

@@ -11,7 +11,7 @@ import ./ledger { Entry, VaultRow }
 import ./movement { Movement }
 import ./wire { Paging }
 
-pub fn add_routes(edit router: http.Router<Text>) {
+pub fn add_routes(edit router: http.Router<access.Login>) {
   router.change("POST /openings", add_opening)
   router.query("GET /denominations/:id/position", show_position)
   router.read("GET /vaults", list_vaults)

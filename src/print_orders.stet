@@ -15,7 +15,7 @@ import ./ledger { Entry }
 import ./movement { Movement }
 import ./wire { Paging }
 
-pub fn add_routes(edit router: http.Router<Text>) {
+pub fn add_routes(edit router: http.Router<access.Login>) {
   router.change("POST /print-orders", place)
   router.read("GET /print-orders", list)
   router.change("POST /print-orders/:id/cancel", cancel)

@@ -26,7 +26,8 @@ test "printings recorded at once can't exceed their order" {
   with_server(() => {
     eve = open_for_business().eve
     order_id = created(place_order(eve, 2027, batches: 2))
-    statuses = tasks.map_index(3, _ => print_notes(eve, order_id, 1000).status())
+    economists = [eve, scene.add_economist("flo"), scene.add_economist("gus")]
+    statuses = tasks.map_index(3, i => print_notes(economists[i], order_id, 1000).status())
     expect statuses.sorted() == [201, 201, 409]
   })
 }
