@@ -68,3 +68,12 @@ test "an admin who replaces their token just as it's revoked is left with none" 
     expect test_db.rows("select id from account where token_hash is not null").is_empty()
   })
 }
+
+test "the first admin's token is a setting, so no route can revoke or replace it" {
+  with_server(() => {
+    for method in ["DELETE", "POST"] {
+      reply = admin().call(method, "/accounts/1/token", "")
+      expect reply.status() == 409 and reply.contains("ADMIN_TOKEN")
+    }
+  })
+}
