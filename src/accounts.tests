@@ -77,3 +77,19 @@ test "the first admin's token is a setting, so no route can revoke or replace it
     }
   })
 }
+
+test "an account's token stops working just when the reply says that it has" {
+  method = each("DELETE", "POST")
+  with_server(() => {
+    holders = [
+      admin(),
+      scene.add_admin("al"),
+      add_economist("eve"),
+      add_cashier("ann", add_branch("North")),
+    ]
+    for index, holder in reverse holders {
+      has_ended = admin().call(method, "/accounts/{index + 1}/token", "").status() < 300
+      expect holder.get("/banks").status() == if has_ended { 401 } else { 200 }
+    }
+  })
+}
