@@ -63,6 +63,13 @@ fn confirm_token(caller: SignedIn<Login>, edit tx: Tx) {
 // Ends the account's token, once any write that's using it has finished. Fails with 404 if there's
 // no such account.
 pub fn set_token(edit tx: Tx, admin: Admin, account_id: Int, hash: [u8; 32]?) {
+  if account_id == first_admin_id {
+    fail error.conflict(
+      "To end that token, change the ADMIN_TOKEN setting.",
+      code: "token_is_setting",
+    )
+  }
+
   tx.lock(http.owner_for(admin.staff, "{account_id}"))
   tx.must_change("update {accounts(admin)} set token_hash = {hash} where id = {account_id}")
 }

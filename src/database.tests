@@ -143,3 +143,13 @@ test "a database from before the journal's totals gets them from its movements" 
     expect scene.admin().get("/denominations/1/position").int_at("printed") == 0
   })
 }
+
+test "a token that was stored for the first admin ends with the upgrade" {
+  stored: Sql = "update account set token_hash = sha256('a second token')"
+  test_db.run(main.main, Migrations.steps[..22], inserts: [stored], () => {
+    holder = scenarios.as_user("holder").with_header("authorization", "Bearer a second token")
+    expect holder.get("/banks").status() == 401
+    expect scene.admin().get("/banks").status() == 200
+    expect_broken("first_admin_has_no_stored_token", "update account set token_hash = 'x'")
+  })
+}
