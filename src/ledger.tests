@@ -23,6 +23,29 @@ test "notes can't have come back before they went out" {
   })
 }
 
+test "a late entry can't draw on notes that were still unsorted on its day" {
+  with_server(() => {
+    bo = open_for_business().bo
+    deposit_id = created(scene.deposit(bo, 500, day: "2027-02-01"))
+    _ = created(scene.sort(bo, deposit_id, reusable: 400, worn: 100, day: "2027-02-20"))
+    expect scene.issue(bo, bundles: 3, day: "2027-02-19").contains("leave -300 ready notes")
+    expect scene.destroy(bo, 100, day: "2026-02-20").contains("leave -100 worn notes")
+    _ = created(scene.issue(bo, bundles: 4, day: "2027-02-20"))
+    _ = created(scene.destroy(bo, 100, day: "2027-02-20"))
+  })
+}
+
+test "a void can't leave an issue that was made from unsorted notes" {
+  with_server(() => {
+    staff = open_for_business()
+    deposit_id = created(scene.deposit(staff.bo, 100, day: "2027-02-01"))
+    sorting_id = created(scene.sort(staff.bo, deposit_id, 100, worn: 0, day: "2027-02-01"))
+    _ = created(scene.issue(staff.bo, bundles: 1, day: "2027-02-02"))
+    _ = created(scene.receive(staff.bo, created(scene.ship(staff.ann, 2, notes: 500))))
+    expect scene.void(sorting_id).contains("leave -100 ready notes")
+  })
+}
+
 // ## A plain model
 // It keeps only the journal, and allows whatever leaves that making sense as a whole.
 
