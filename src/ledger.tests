@@ -82,14 +82,18 @@ fn stock(lines: [Line], at: Int) -> List<Int> {
   ]
 }
 
+fn was_any_place_overdrawn(lines: [Line], days_ago: Int) -> Bool {
+  by_then = lines.filter(line => line.days_ago >= days_ago)
+  circulating(lines, days_ago) < 0
+    or (stock(by_then, 1) + stock(by_then, 2)).any(notes => notes < 0)
+}
+
 fn makes_sense(lines: [Line]) -> Bool {
-  (stock(lines, 1) + stock(lines, 2)).all(notes => notes >= 0)
-    and lines.all(line => circulating(lines, line.days_ago) >= 0)
-    and lines.all(line => {
-      id = line.settles else return true
-      lines.count(other => other.settles == id) == 1
-        and lines.any(settled => settled.id == id and settled.days_ago >= line.days_ago)
-    })
+  lines.all(line => not was_any_place_overdrawn(lines, line.days_ago)) and lines.all(line => {
+    id = line.settles else return true
+    lines.count(other => other.settles == id) == 1
+      and lines.any(settled => settled.id == id and settled.days_ago >= line.days_ago)
+  })
 }
 
 fn life_days(lines: [Line]) -> Int {
