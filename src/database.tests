@@ -153,3 +153,26 @@ test "a token that was stored for the first admin ends with the upgrade" {
     expect_broken("first_admin_has_no_stored_token", "update account set token_hash = 'x'")
   })
 }
+
+// An earlier version took this issue, which is dated before the vault had any notes.
+const overdrawn_in_january: Sql = """
+  insert into branch (name) values ('North');
+  insert into bank (name) values ('Harbour');
+  insert into denomination values (1, 10, 100, 1000, 10, 0, 1000);
+  with supplies as (insert into supply values (1, 2000, 500, 0)),
+    vaults as (insert into vault values (1, 1, 0, 1500, 0, 0))
+  insert into movement (status, kind, denomination_id, day, notes, branch_id, recorded_by)
+  values ('done', 'opening', 1, '2027-02-01', 2000, 1, 1),
+    ('done', 'issue', 1, '2027-01-01', 500, 1, 1)
+  """
+
+test "a vault that an old journal overdraws can still trade, but not be overdrawn further" {
+  test_db.run(main.main, Migrations.steps, inserts: [overdrawn_in_january], () => {
+    ann = scene.add_cashier("ann", 1)
+    deposit_id = created(scene.deposit(ann, 200, day: "2027-01-02"))
+    _ = created(scene.sort(ann, deposit_id, reusable: 150, worn: 50, day: "2027-01-02"))
+    _ = created(scene.destroy(ann, 50, day: "2027-01-02"))
+    expect scene.issue(ann, bundles: 1, day: "2027-01-31").contains("leave -450 ready notes")
+    _ = created(scene.issue(ann, bundles: 16, day: "2027-02-01"))
+  })
+}

@@ -120,7 +120,8 @@ test "vaults are ranked by when their ready notes run out" {
     expect shortages(staff.eve).is_empty()
 
     // Each has issued 100 notes in 10 days. That leaves 1,700 at North, and 100 at South.
-    _ = created(scene.receive(staff.bo, created(scene.ship(staff.ann, 2, notes: 200))))
+    first_id = created(scene.ship(staff.ann, 2, notes: 200, day: "2027-02-20"))
+    _ = created(scene.receive(staff.bo, first_id, day: "2027-02-20"))
     for cashier in [staff.ann, staff.bo] { _ = created(scene.issue(cashier, 1, day: "2027-02-20")) }
     expect shortages(staff.eve) == ["South 2027-03-12", "North 2027-08-19"]
 
@@ -174,7 +175,12 @@ test "a vault's rates start at its first issue or sorting in the last 365 days" 
     expect shortages(staff.eve) == ["North 2027-03-03"]
 
     // South's last 100 notes go as slowly as its first, which took 365 days.
-    _ = created(staff.eve.post("/openings", `{"denomination_id":1,"branch_id":2,"notes":200}`))
+    _ = created(
+      staff.eve.post(
+        "/openings",
+        `{"denomination_id":1,"branch_id":2,"notes":200,"day":"2026-01-01"}`,
+      )
+    )
     _ = created(scene.issue(staff.bo, bundles: 1, day: "2026-03-02"))
     expect shortages(staff.eve) == ["North 2027-03-03", "South 2028-03-01"]
   })

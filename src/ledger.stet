@@ -8,7 +8,7 @@ import server/row
 import ./access { Admin, Cashier, Economist }
 import ./books { Books, Count, Vault }
 import ./movement { Kind, Movement }
-import ./refusals { Extremes, Refusal }
+import ./refusals { Extremes, Lows, Refusal, Since }
 
 // A printing or a shipment is pending until it arrives, and a deposit until it's sorted.
 pub type Status = pending | done | void
@@ -62,6 +62,13 @@ fn lock_books(edit tx: Tx, denomination_id: Int) -> Books {
 
 // This runs before the books are checked, so that how long a refusal takes doesn't say which check
 // made it.
+fn read_since(edit tx: Tx, movement: Movement, now: Books) -> Since {
+  Since {
+    circulation: extremes_since(edit tx, movement, now.circulating),
+    vault: lows_since(edit tx, movement, now),
+  }
+}
+
 fn extremes_since(edit tx: Tx, movement: Movement, circulating: Count) -> Extremes {
   if movement.circulation_change() == 0 {
     return Extremes { lowest: circulating, highest: circulating }  // The past makes no difference.
@@ -75,6 +82,34 @@ fn extremes_since(edit tx: Tx, movement: Movement, circulating: Count) -> Extrem
       from {access.journal_for_ledger()}
       where denomination_id = {movement.denomination_id} and day > {movement.day}
         and status <> 'void'
+      group by day) days
+    """))
+}
+
+fn lows_since(edit tx: Tx, movement: Movement, now: Books) -> Lows {
+  branch_id = movement.own_branch() else return Lows { ready: 0, worn: 0 }
+  vault = now.vault(branch_id)
+  if movement.kind is :printing | :deposit {
+    return Lows { ready: vault.ready, worn: vault.worn }  // The past makes no difference.
+  }
+
+  row.required(tx.one<Lows>("""
+    select least(min(ready), {vault.ready})::bigint as ready,
+      least(min(worn), {vault.worn})::bigint as worn
+    from (
+      select
+        {vault.ready} - sum(sum(case
+          when kind in ('opening', 'arrival') then notes
+          when kind = 'sorting' then notes - worn
+          when kind in ('issue', 'shipment') then -notes
+          else 0 end)) over (order by day desc) as ready,
+        {vault.worn} - sum(sum(case
+          when kind = 'sorting' then worn
+          when kind = 'destruction' then -notes
+          else 0 end)) over (order by day desc) as worn
+      from {access.journal_for_ledger()}
+      where denomination_id = {movement.denomination_id} and day > {movement.day}
+        and coalesce(from_branch_id, branch_id) = {branch_id} and status <> 'void'
       group by day) days
     """))
 }
@@ -133,7 +168,7 @@ fn record(edit tx: Tx, account_id: Int, movement: Movement) -> Entry {
   before = lock_books(edit tx, movement.denomination_id)
   if movement.settles_id is some(id) { settle(edit tx, id, movement.day) }
 
-  since = extremes_since(edit tx, movement, before.circulating)
+  since = read_since(edit tx, movement, before)
   save_books(edit tx, movement.denomination_id, before, refusals.apply(movement, before, since))
 
   status = first_status(movement.kind)
@@ -163,7 +198,7 @@ pub fn void(edit tx: Tx, admin: Admin, id: Int) -> Entry {
     fail error.conflict("Void its sorting or its arrival first.", code: "settled")
   }
 
-  since = extremes_since(edit tx, movement, before.circulating)
+  since = read_since(edit tx, movement, before)
   after = refusals.undo(movement, before, since) catch refusal { fail refusal.in_full() }
   save_books(edit tx, movement.denomination_id, before, after)
 

@@ -46,6 +46,26 @@ test "a void can't leave an issue that was made from unsorted notes" {
   })
 }
 
+test "a vault's past is worked back through every kind of movement, of that denomination alone" {
+  with_server(() => {
+    Staff { eve, ann, bo } = open_for_business()
+    _ = created(eve.post("/denominations", scene.tens.replace(`value": 10`, `value": 50`)))
+    _ = created(eve.post("/openings", `{"denomination_id":2,"branch_id":2,"notes":77}`))
+    _ = created(eve.post("/openings", `{"denomination_id":1,"branch_id":2,"notes":900}`))
+    _ = created(scene.print_notes(eve, created(scene.place_order(eve, 2027, batches: 1)), 11))
+    _ = created(scene.receive(bo, created(scene.ship(ann, to_branch_id: 2, notes: 30))))
+    _ = created(scene.ship(bo, to_branch_id: 1, notes: 7))
+    _ = created(scene.issue(bo, bundles: 2))
+    expect scene.void(created(scene.issue(bo, bundles: 1))).status() == 200
+    _ = created(scene.sort(bo, created(scene.deposit(bo, 90)), reusable: 50, worn: 40))
+    _ = created(scene.destroy(bo, 15))
+
+    // All of that was today, so yesterday the vault was empty.
+    expect scene.issue(bo, bundles: 1, day: "2027-02-28").contains("leave -100 ready notes")
+    expect scene.destroy(bo, 1, day: "2027-02-28").contains("leave -1 worn notes")
+  })
+}
+
 // ## A plain model
 // It keeps only the journal, and allows whatever leaves that making sense as a whole.
 

@@ -9,29 +9,85 @@ import ./movement { Movement }
 pub data Extremes { lowest: Int, highest: Int } where lowest <= highest
 pub Extremes is Row
 
-// An impossible history has the number of notes that it would leave in circulation on some day.
-pub type Refusal = too_few(TooFew) | impossible_history(Int)
+// The fewest notes that the movement's own vault has held over the same time. Its other places need
+// no figure, since a sorting or an arrival can't be dated before what it settles.
+pub data Lows { ready: Int, worn: Int }
+pub Lows is Row
 
-pub fn apply(movement: Movement, before: Books, since: Extremes) -> Books {
+pub data Since { circulation: Extremes, vault: Lows }
+
+// Each Int is how many notes that place would be left with on an earlier day.
+pub type Refusal =
+  | too_few(TooFew)
+  | ready_overdrawn(Int)
+  | worn_overdrawn(Int)
+  | impossible_history(Int)
+
+pub fn apply(movement: Movement, before: Books, since: Since) -> Books {
   claim succeeds
     == (movement.notes <= before.held(movement.source())
-      and stays_possible(since, movement.circulation_change()))
+      and had_enough(movement, since.vault)
+      and stays_possible(since.circulation, movement.circulation_change()))
   claim if succeeds { identical(result, movement.applied_to(before)) }
 
+  // A refusal has the right figure, and is about the vault's past before it's about circulation's.
+  claim if fails refusal {
+    has_enough = movement.notes <= before.held(movement.source())
+    match refusal {
+      :too_few(too_few) => movement.applied_to(before) fails found and found == too_few
+      :ready_overdrawn(left) => has_enough
+        and movement.source() is :ready(_)
+        and left == since.vault.ready - movement.notes < 0
+      :worn_overdrawn(left) => has_enough
+        and movement.source() is :worn(_)
+        and left == since.vault.worn - movement.notes < 0
+      :impossible_history(_) => has_enough and had_enough(movement, since.vault)
+    }
+  }
+
   after = movement.applied_to(before) catch too_few { fail Refusal.too_few(too_few) }
-  check_history(since, after.circulating - before.circulating)
+  check_lows(movement, since.vault, before, after)
+  check_history(since.circulation, after.circulating - before.circulating)
   after
 }
 
-pub fn undo(movement: Movement, before: Books, since: Extremes) -> Books {
+pub fn undo(movement: Movement, before: Books, since: Since) -> Books {
   claim succeeds
     == (movement.can_be_taken_back(before)
-      and stays_possible(since, -movement.circulation_change()))
+      and could_do_without(movement, since.vault)
+      and stays_possible(since.circulation, -movement.circulation_change()))
   claim if succeeds { identical(result, movement.undone_from(before)) }
 
   after = movement.undone_from(before) catch too_few { fail Refusal.too_few(too_few) }
-  check_history(since, after.circulating - before.circulating)
+  check_lows(movement, since.vault, before, after)
+  check_history(since.circulation, after.circulating - before.circulating)
   after
+}
+
+spec fn had_enough(movement: Movement, lows: Lows) -> Bool {
+  match movement.kind {
+    :issue | :shipment => movement.notes <= lows.ready
+    :destruction => movement.notes <= lows.worn
+    :opening | :printing | :arrival | :deposit | :sorting => true
+  }
+}
+
+spec fn could_do_without(movement: Movement, lows: Lows) -> Bool {
+  worn = movement.worn else 0
+  match movement.kind {
+    :opening | :arrival => movement.branch_id is none or movement.notes <= lows.ready
+    :sorting => movement.notes - worn <= max(lows.ready, 0) and worn <= max(lows.worn, 0)
+    :printing | :shipment | :issue | :deposit | :destruction => true
+  }
+}
+
+// An old journal may already have a day below zero, so only a change that takes notes is refused.
+fn check_lows(movement: Movement, lows: Lows, before: Books, after: Books) {
+  branch = movement.own_branch() else return
+  (was, now) = (before.vault(branch), after.vault(branch))
+  (ready, worn) = (lows.ready + now.ready - was.ready, lows.worn + now.worn - was.worn)
+  if now.ready < was.ready and ready < 0 { fail Refusal.ready_overdrawn(ready) }
+  if now.worn < was.worn and worn < 0 { fail Refusal.worn_overdrawn(worn) }
 }
 
 spec fn stays_possible(since: Extremes, change: Int) -> Bool {
@@ -51,6 +107,14 @@ fn check_history(since: Extremes, change: Int) {
 pub fn Refusal.in_full(self) -> error.Error {
   match self {
     :too_few(too_few) => error.conflict(describe(too_few), code: "too_few_notes")
+    :ready_overdrawn(notes) => error.conflict(
+      "That would leave {notes} ready notes in the vault on an earlier day.",
+      code: "impossible_history",
+    )
+    :worn_overdrawn(notes) => error.conflict(
+      "That would leave {notes} worn notes in the vault on an earlier day.",
+      code: "impossible_history",
+    )
     :impossible_history(notes) => error.conflict(
       "That would leave {notes} notes in circulation on an earlier day.",
       code: "impossible_history",
@@ -75,18 +139,14 @@ fn describe(too_few: TooFew) -> error.Sentence {
 // a cashier could find the figure by backdating deposits, without ever having one recorded.
 pub fn Refusal.for_cashier(self, own_branch: Int) -> error.Error {
   if self is :too_few(too_few) and too_few.place.branch() == own_branch { return @in_full() }
+  if self is :ready_overdrawn(_) | :worn_overdrawn(_) { return @in_full() }
   error.conflict(
     "That doesn't fit with the notes that have been in circulation since that day.",
     code: "impossible_circulation",
   )
 }
 
-fn told_to_cashier(
-  branch: Int,
-  movement: Movement,
-  before: Books,
-  since: Extremes,
-) -> error.Error? {
+fn told_to_cashier(branch: Int, movement: Movement, before: Books, since: Since) -> error.Error? {
   _ = apply(movement, before, since) catch refusal { return refusal.for_cashier(branch) }
   none
 }
@@ -96,11 +156,12 @@ pub proof fn a_refusal_hides_other_figures(
   branch: Int,
   movement: Movement,
   one: Books,
-  since_one: Extremes,
+  since_one: Since,
   other: Books,
-  since_other: Extremes,
+  since_other: Since,
 ) {
   require movement.is_work_of(branch) and one.vault(branch) == other.vault(branch)
+  require since_one.vault == since_other.vault
 
   spec change = movement.circulation_change()
 
@@ -113,6 +174,6 @@ pub proof fn a_refusal_hides_other_figures(
   // If just one does, that's because it doesn't fit with circulation there.
   claim if told_to_cashier(branch, movement, one, since_one) returns some(_)
       and told_to_cashier(branch, movement, other, since_other) returns none {
-    one.circulating + change < 0 or not stays_possible(since_one, change)
+    one.circulating + change < 0 or not stays_possible(since_one.circulation, change)
   }
 }

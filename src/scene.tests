@@ -100,13 +100,13 @@ pub fn destroy(cashier: TestClient, notes: Int, day: Str = first_day) -> Reply {
   cashier.post("/destructions", body.put("day", day).finish())
 }
 
-pub fn ship(cashier: TestClient, to_branch_id: Int, notes: Int) -> Reply {
+pub fn ship(cashier: TestClient, to_branch_id: Int, notes: Int, day: Str = first_day) -> Reply {
   body = json.object().put("denomination_id", 1).put("to_branch_id", to_branch_id)
-  cashier.post("/shipments", body.put("notes", notes).finish())
+  cashier.post("/shipments", body.put("notes", notes).put("day", day).finish())
 }
 
-pub fn receive(cashier: TestClient, movement_id: Int) -> Reply {
-  cashier.post("/arrivals", json.object().put("movement_id", movement_id).finish())
+pub fn receive(cashier: TestClient, movement_id: Int, day: Str = first_day) -> Reply {
+  cashier.post("/arrivals", json.object().put("movement_id", movement_id).put("day", day).finish())
 }
 
 pub fn place_order(economist: TestClient, year: Int, batches: Int) -> Reply {
