@@ -197,3 +197,20 @@ test "one denomination's orders and movements don't count toward another's" {
     expect scene.deposit(staff.ann, 10_000, day: "2027-02-01").status() == 201
   })
 }
+
+test "a holiday that's under way doesn't hide notes that it can't account for" {
+  with_server(() => {
+    staff = open_for_business()
+    _ = created(scene.issue(staff.ann, bundles: 20, day: "2027-02-20"))
+    _ = created(scene.add_holiday(staff.eve, "2028-12-20", "2028-12-29", percent: 50))
+    before = staff.eve.get("/proposal")
+    expect before.int_at("items.0.order.needed.peak") == 18_000
+
+    _ = created(scene.add_holiday(staff.eve, "2027-02-01", "2027-03-31", percent: 0))
+    expect staff.eve.get("/proposal").body == before.body
+
+    // Of the 12,000 notes that are out, this accounts for all but 11,428.
+    _ = created(scene.add_holiday(staff.eve, "2027-02-01", "2027-03-31", percent: 5))
+    expect staff.eve.get("/proposal").int_at("items.0.order.needed.peak") == 17_142
+  })
+}
