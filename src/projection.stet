@@ -48,6 +48,9 @@ pub fn outlook(circulating: Count, past: History, seasons: [Season], today: Date
   claim result.circulating == circulating
   claim result.baseline == (last_ordinary_level(past, seasons) else circulating)
 
+  // No more notes are expected back than today's holiday accounts for, to the nearest note.
+  claim (result.baseline + 1) * (1000 + result.uplifts[0].units) > circulating * 1000
+
   // It has just the days from today through the end of next year, each with its own uplift.
   claim every day: Date {
     (0 <= days_between(today, day) < result.uplifts.size) == is_planned_for(day, today)
