@@ -46,10 +46,15 @@ pub spec fn is_planned_for(day: Date, today: Date) -> Bool {
 
 pub fn outlook(circulating: Count, past: History, seasons: [Season], today: Date) -> Outlook {
   claim result.circulating == circulating
-  claim result.baseline == (last_ordinary_level(past, seasons) else circulating)
 
   // No more notes are expected back than today's holiday accounts for, to the nearest note.
   claim (result.baseline + 1) * (1000 + result.uplifts[0].units) > circulating * 1000
+
+  // The baseline is the latest ordinary day's circulation, raised no further than that takes.
+  spec ordinary = last_ordinary_level(past, seasons) else circulating
+  claim result.baseline >= ordinary
+  claim result.baseline == ordinary
+    or result.baseline * (1000 + result.uplifts[0].units) <= circulating * 1000
 
   // It has just the days from today through the end of next year, each with its own uplift.
   claim every day: Date {
@@ -63,9 +68,10 @@ pub fn outlook(circulating: Count, past: History, seasons: [Season], today: Date
   }
 
   last_day = Date { year: today.year + 1, month: 12, day: 31 }
+  without_holiday = circulating * policy.whole / (policy.whole + uplift_on(seasons, today).units)
   Outlook {
     circulating,
-    baseline: last_ordinary_level(past, seasons) else circulating,
+    baseline: max(last_ordinary_level(past, seasons) else circulating, without_holiday),
     uplifts: today.through(last_day).map(day => uplift_on(seasons, day)),
   }
 }

@@ -21,7 +21,9 @@ test "a season includes both its ends, and the higher of two applies" {
 }
 
 test "a holiday that's under way isn't counted twice, or below what's out" {
-  expect outlook_with([season("2027-12-20", "2027-12-22", 20)]).levels(0)[..3] == [1300, 1200, 1000]
+  expect outlook_with([season("2027-12-20", "2027-12-22", 50)]).levels(0)[..3] == [1500, 1500, 1000]
+  expect outlook_with([season("2027-12-20", "2027-12-22", 30)]).levels(0)[..3] == [1300, 1300, 1000]
+  expect outlook_with([season("2027-12-20", "2027-12-22", 20)]).levels(0)[..3] == [1300, 1300, 1083]
 }
 
 test "with no ordinary day on record, today's circulation is the baseline" {
