@@ -41,3 +41,12 @@ test "nothing is printed without a live order" {
     expect print_notes(eve, order_id, 1).status() == 409
   })
 }
+
+test "an order's year is checked for a slip, as a day's is" {
+  with_server(() => {
+    eve = open_for_business().eve
+    for year in [0, 29, 209, 1899, 20_299] { expect place_order(eve, year, 6).status() == 400 }
+    expect eve.get("/proposal").int_at("items.0.order.batches") == 6
+    for year in [1900, 2029] { expect place_order(eve, year, 6).status() == 201 }
+  })
+}
