@@ -2,7 +2,7 @@
 import error
 import json { Json }
 import sql { Row }
-import time { Date, Year }
+import time { Date }
 import server/db { Page, Tx }
 import server/http { Created }
 import server/row
@@ -13,7 +13,7 @@ import ./denominations
 import ./directory
 import ./ledger { Entry }
 import ./movement { Movement }
-import ./wire { Paging }
+import ./wire { Paging, Year }
 
 pub fn add_routes(edit router: http.Router<access.Login>) {
   router.change("POST /print-orders", place)

@@ -16,8 +16,12 @@ pub type Paging = owned.Wanted<100>
 pub fn today() -> Date { time.date(Clock.now()) }
 
 // This catches a mistyped year, and the year 0, which Postgres doesn't have.
+const first_year = 1900
+
+pub type Year = Int where first_year <= it <= 9999
+
 pub fn check_day(day: Date) {
-  if day.year < 1900 { fail error.bad_request("That day is before 1900.") }
+  if day.year < first_year { fail error.bad_request("That day is before {first_year}.") }
 }
 
 // A movement may be recorded late, but not early.

@@ -167,7 +167,7 @@ def check_the_largest_figures():
     policy = dict(batch_size=1, reserve_percent=500, yearly_growth_percent=500, assumed_life_days=1)
     largest = post(ADMIN, "/denominations", face_value=10**12, bundle_size=MAX_NOTES, policy=policy)
     post(ADMIN, "/openings", denomination_id=largest, notes=MAX_NOTES, day="1900-01-01")
-    post(ADMIN, "/print-orders", denomination_id=largest, year=0, batches=MAX_NOTES)
+    post(ADMIN, "/print-orders", denomination_id=largest, year=1900, batches=MAX_NOTES)
     always = dict(first_day="1900-01-01", last_day="9999-12-31")
     post(ADMIN, "/holidays", name="x" * 100, uplift_percent=500, **always)
 
