@@ -1,7 +1,8 @@
 import tasks
 import server/access_test { Customer }
+import server/request_search
 import server/scenarios { TestClient, anonymous, wait }
-import ./scene { open_for_business, with_server }
+import ./scene { created, open_for_business, with_server }
 
 with scenarios
 with Keys, keys.KeyChecks = scene.secrets()
@@ -98,6 +99,8 @@ test "no write goes through once its token has been revoked or replaced" {
 
 fn set_up_branch(name: Str) -> Customer {
   cashier = scene.add_cashier("{name}'s cashier", scene.add_branch(name))
+  _ = scene.add_economist("{name}'s economist")
+  _ = scene.add_admin("{name}'s admin")
   Customer {
     people: [cashier],
     staff: [scene.admin()],
@@ -115,4 +118,27 @@ fn set_up_branch(name: Str) -> Customer {
 test "a cashier is refused every route that isn't meant for them" {
   set_time_limit(5m)
   access_test.run(with_server, set_up_branch, [:shared("/*")])
+}
+
+fn set_up_trade(_name: Str) -> Customer {
+  if scene.admin().get("/banks").int_at("items.size") > 0 {
+    return Customer { people: [scene.add_cashier("cy", 2)] }  // The first call did the rest.
+  }
+
+  staff = open_for_business()
+  _ = created(scene.add_holiday(staff.eve, "2027-02-27", "2027-03-02", 20, denomination_id: 1))
+  order_id = created(scene.place_order(staff.eve, 2027, batches: 1))
+  _ = created(scene.receive(staff.bo, created(scene.print_notes(staff.eve, order_id, 200))))
+  _ = created(scene.ship(staff.bo, to_branch_id: 1, notes: 2))
+  _ = created(scene.sort(staff.bo, created(scene.deposit(staff.bo, 4)), reusable: 2, worn: 2))
+  _ = created(scene.destroy(staff.bo, 1))
+  expect scene.void(created(scene.issue(staff.bo, bundles: 1))).status() == 200
+  Customer { people: [scene.admin(), staff.eve, staff.ann, staff.bo] }
+}
+
+test "no run of requests breaks one of the database's rules, or gets a 500" (
+  seed: request_search.Seed,
+) {
+  set_time_limit(5m)
+  request_search.run(with_server, seed, set_up_trade)
 }

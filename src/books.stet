@@ -54,6 +54,17 @@ pub fn Books.of(
   destroyed: Count,
   take vaults: Map<Int, Vault>,
 ) -> Books? {
+  claim (result is none)
+    == (printed
+      != circulating
+        + destroyed
+        + vaults.values()
+          .sum(vault => vault.in_transit + vault.ready + vault.unsorted + vault.worn))
+  claim if result is some(books) {
+    (books.printed, books.circulating, books.destroyed) == (printed, circulating, destroyed)
+      and identical(books.vaults, old vaults)
+  }
+
   if printed != vaults.values().sum(vault => vault.total()) + circulating + destroyed {
     return none
   }
