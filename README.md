@@ -58,7 +58,7 @@ Bodies are JSON, and `?` marks an optional field. An admin may also do whatever 
 | | `GET /shortages` | The vaults that would run short by the end of next year, soonest first |
 | Admin | `POST /branches`, `POST /banks` | `name` |
 | | `POST /accounts` | `name`, `role` (`cashier`, `economist` or `admin`), and a cashier's `branch_id` |
-| | `GET /accounts`, `POST` or `DELETE /accounts/:id/token` | |
+| | `GET /accounts`, `POST` or `DELETE /accounts/:id/token` | Account 1's token is `ADMIN_TOKEN`, so only that setting can change it |
 | | `POST /movements/:id/void` | Undoes a mistake |
 | Any account | `GET /branches`, `/banks`, `/denominations`, `/vaults` | |
 | | `GET /movements` | Newest first. Filter by `denomination_id`, `branch_id`, `bank_id`, `kind` or `status`. `?status=pending` is what's still to be sorted or received |
@@ -69,7 +69,7 @@ Bodies are JSON, and `?` marks an optional field. An admin may also do whatever 
 ## How it forecasts
 
 - **Life** is the average circulation divided by the notes destroyed per day, over the last 365 days. With under 90 days on record, or nothing destroyed, it's the policy's `assumed_life_days`.
-- **Circulation** is projected for each day through 31 December of next year. It starts from the latest day that wasn't a holiday, grows in a straight line at the policy's rate, and rises by each holiday's uplift while that lasts.
+- **Circulation** is projected for each day through 31 December of next year. It starts from the latest day that wasn't a holiday, or from today's circulation without its holiday's uplift if that's more. It grows in a straight line at the policy's rate, and rises by each holiday's uplift while that lasts.
 - **The order** is the peak, plus the reserve, plus the notes that will wear out by the end of next year, less those that are circulating, ready, in transit or already on order. It's rounded up to whole batches.
 - **A vault runs short** on the first day that its ready notes can't meet demand, if nothing reaches it. It goes on issuing notes, and sorting out reusable ones, at its rates of the last year, and meets a share of each holiday in proportion to what it has issued.
 
@@ -83,8 +83,8 @@ No proof sees what a SQL statement does. So each starts from the figures that we
 
 The books:
 
-- A denomination's books, and the position made from them, always balance: printed notes equal those in vaults, in transit, in circulation and destroyed.
-- The books allow a movement just when the place that it draws on has enough notes, and a void just when the places that received them still do. Either also has to keep circulation since its day between zero and a trillion. Finding the lowest and highest since that day is only tested.
+- A denomination's books, and the position made from them, always balance: printed notes equal those in vaults, in transit, in circulation and destroyed. That the position has each figure under the right heading is only tested.
+- The books allow a movement just when the place that it draws on has enough notes, and a void just when the places that received them still do. On every day since its own, either also has to keep circulation between zero and a trillion, and not take its vault's ready or worn notes below zero. Finding the lowest and highest figures since that day is only tested.
 - Only ready notes can be issued or shipped. Voids apart, notes only become ready by an opening balance, by arriving where they were sent, or by being sorted as reusable. They only leave transit by arriving, only a sorting reduces the unsorted notes, and worn notes only leave for the shredder.
 - Undoing a movement straight away leaves every place as it was.
 - Every route that saves the books has called for their lock in the same transaction, and saves the result of a movement or a void that they allowed.
@@ -92,14 +92,18 @@ The books:
 The forecasts, given the books, the last year's history, the holidays, the open orders and each vault's rates:
 
 - The life follows the formula above, rounded down to whole days, and to no less than one.
-- The projection has just the days from today through 31 December of next year. Each is the latest ordinary day's circulation, with the growth up to that day and its highest holiday, rounded up to a whole note. Today's is never less than what's out.
-- The order covers every one of those days and holidays, plus the reserve and the wear, in the fewest whole batches that do, without counting on unsorted or worn notes. `peak_day` is a day on which the peak falls.
-- A vault runs short on the first day, from tomorrow, that its ready notes can't meet the demand described above. Each denomination's list has every such vault and no other, and the sort puts the soonest first. Gathering the denominations into one report is only tested.
+- The projection has just the days from today through 31 December of next year. Each is the starting figure above, with the growth up to that day and its highest holiday, rounded up to a whole note. Today's is never less than what's out.
+- The order covers every one of those days and holidays, plus the reserve and the wear, in the fewest whole batches that do, without counting on unsorted or worn notes. `peak_day` is a day on which the peak falls. The figures shown as `available` are only tested.
+- A vault runs short on the first day, from tomorrow, that its ready notes can't meet the demand described above. Each denomination's list has every such vault and no other, and the sort puts the soonest first. Giving each its own holidays and circulation, and gathering them into one report, are only tested.
 
 Cashiers:
 
 - A cashier only records their own branch's movements, and all that those can do to another vault is to send it notes. Finding the cashier's branch, and that what they sort or receive belongs to it, is only tested.
-- When the books refuse a cashier, the refusal is the same whatever is in circulation or in other vaults. Whether they're refused depends only on their own vault, and on whether the movement fits with circulation. NOTES.md says what that still tells them. That the routes send this refusal is only tested, and nothing checks how long a reply takes.
+- When the books refuse a cashier, the refusal is the same whatever is in circulation or in other vaults. Whether they're refused depends only on their own vault and its past, and on whether the movement fits with circulation. NOTES.md says what that still tells them. That the routes send this refusal is only tested, and nothing checks how long a reply takes.
+
+Tokens:
+
+- The books and the tokens only change in a transaction that has called the check of its caller's token. That this check refuses an ended token, and that the other writes make it too, is only tested.
 
 ### Checked by Postgres at every commit
 
@@ -111,5 +115,5 @@ Cashiers:
 ### Only tested
 
 - The other refusals, such as for a miscount, a date, or a printing beyond its order, and the queries behind the reports. Random movements, late entries and voids are compared with a plain journal. test/trading_year.py runs a year of trading through two real servers, and compares the reports with a plain model.
-- Roles, retries, and cashiers working at once.
+- Roles, retries, and cashiers working at once. Thousands of generated requests look for one that gets a 500.
 - Which rows a cashier sees. One test runs every route twice, with another branch having issued different amounts, and the cashier's replies have to be the same.

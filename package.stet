@@ -10,5 +10,5 @@ limits src/main.stet
   only src/ledger may use src/access.supplies_for_ledger, src/access.vaults_for_ledger, src/access.journal_for_ledger
   nobody may use db.unchecked
 
-  // These callers are only checked when a request begins. Those in src/access.stet are checked again.
+  // These callers don't check the token again before a write, as those in src/access.stet do.
   nobody may use http.SignedIn.admit, http.Staff.admit, verbs.HasRole.admit
