@@ -140,5 +140,5 @@ test "no run of requests breaks one of the database's rules, or gets a 500" (
   seed: request_search.Seed,
 ) {
   set_time_limit(5m)
-  request_search.run(with_server, seed, set_up_trade)
+  request_search.run(with_server, seed, set_up_trade, requests: 150)
 }
