@@ -1,7 +1,8 @@
 import keys
 import tasks
 import server/scenarios { TestClient }
-import ./scene { created, open_for_business, void, with_server }
+import ./books
+import ./scene { correct, created, days_ago, open_for_business, void, with_server }
 
 with scenarios
 with Keys, keys.KeyChecks = scene.secrets()
@@ -84,5 +85,59 @@ test "a deposit is voided once or sorted, even if all are tried at the same time
 
     expect statuses.count(status => status == 409) == 2
     expect bo.get("/vaults").int_at("items.0.notes.unsorted") == 500
+  })
+}
+
+// ## Correcting an opening
+
+// Returns the notes that are printed, in circulation and ready.
+fn figures(economist: TestClient) -> List<Int> {
+  position = economist.get("/denominations/1/position")
+  ["printed", "in_circulation", "in_vaults.ready"].map(name => position.int_at(name))
+}
+
+fn all_records(economist: TestClient) -> List<Text> {
+  ["/movements", "/vaults", "/denominations/1/position"].map(path => economist.get(path).body)
+}
+
+test "an admin corrects mistyped openings that later movements rest on" {
+  with_server(() => {
+    staff = scene.start_empty_books()
+    (eve, ann) = (staff.eve, staff.ann)
+    circulation_id = created(scene.add_opening(eve, 100_000, days_ago(10)))
+    north_id = created(scene.add_opening(eve, 5000, days_ago(10), branch_id: 1))
+    deposit_id = created(scene.deposit(ann, 5, days_ago(5)))
+    issue_id = created(scene.issue(ann, bundles: 3, day: days_ago(4)))
+    _ = created(scene.sort(ann, deposit_id, reusable: 5, worn: 0))
+
+    corrected = correct(circulation_id, 10_000)
+    live_id = created(corrected)
+    expect corrected.json_at("movement")
+      == `{"kind":"opening","denomination_id":1,"day":"2027-02-19","notes":10000}`
+    expect kinds(eve, "status=void") == ["opening"]
+    expect eve.get("/movements?status=void").int_at("items.0.id") == circulation_id
+    expect figures(eve) == [15_000, 10_295, 4705]
+
+    before = all_records(eve)
+    refusal = correct(north_id, 299)
+    expect refusal.status() == 409 and refusal.contains("leave -1 ready notes")
+    expect all_records(eve) == before
+    _ = created(correct(north_id, 300))
+    expect figures(eve) == [10_300, 10_295, 5]
+
+    after = all_records(eve)
+    for (id, code) in [
+      (circulation_id, "already_void"),
+      (north_id, "already_void"),
+      (issue_id, "not_an_opening"),
+    ] {
+      reply = correct(id, 20_000)
+      expect reply.status() == 409 and reply.text_at("code") == code
+    }
+
+    for notes in [0, books.max_notes + 1] { expect correct(live_id, notes).status() == 400 }
+    for client in [eve, ann] { expect correct(live_id, 20_000, client).status() == 403 }
+    expect correct(99, 20_000).status() == 404
+    expect all_records(eve) == after
   })
 }

@@ -5,7 +5,9 @@ import server/db { Schema }
 import server/scenarios { Reply, TestClient, as_user }
 import server/test_db
 import ./database
+import ./history
 import ./main
+import ./wire
 
 // The simulated clock starts on this day.
 const first_day: Str = "2027-03-01"
@@ -60,18 +62,29 @@ pub const tens: Str = """
 // Eve is an economist. Ann is the cashier at branch 1, and Bo at branch 2.
 pub data Staff { eve: TestClient, ann: TestClient, bo: TestClient }
 
-// Adds bank 1 and denomination 1. For over a year, that has had 10,000 notes in circulation, and
-// 2,000 ready at branch 1.
-pub fn open_for_business() -> Staff {
+// Adds bank 1 and denomination 1, which has no notes yet.
+pub fn start_empty_books() -> Staff {
   eve = add_economist("eve")
   (ann, bo) = (add_cashier("ann", add_branch("North")), add_cashier("bo", add_branch("South")))
   _ = created(admin().post("/banks", `{"name":"Harbour"}`))
   _ = created(eve.post("/denominations", tens))
-  _ = created(eve.post("/openings", `{"denomination_id":1,"notes":10000,"day":"2026-01-01"}`))
-  _ = created(
-    eve.post("/openings", `{"denomination_id":1,"branch_id":1,"notes":2000,"day":"2026-01-01"}`)
-  )
   Staff { eve, ann, bo }
+}
+
+// For over a year, denomination 1 has had 10,000 notes in circulation, and 2,000 ready at branch 1.
+pub fn open_for_business() -> Staff {
+  staff = start_empty_books()
+  _ = created(add_opening(staff.eve, 10_000, "2026-01-01"))
+  _ = created(add_opening(staff.eve, 2000, "2026-01-01", branch_id: 1))
+  staff
+}
+
+pub fn days_ahead(days: Int) -> Text { "{history.days_after(wire.today(), days)}" }
+pub fn days_ago(days: Int) -> Text { days_ahead(-days) }
+
+pub fn add_opening(economist: TestClient, notes: Int, day: Str, branch_id: Int? = none) -> Reply {
+  body = json.object().put("denomination_id", 1).put("branch_id", branch_id)
+  economist.post("/openings", body.put("notes", notes).put("day", day).finish())
 }
 
 pub fn issue(cashier: TestClient, bundles: Int, day: Str = first_day) -> Reply {
@@ -121,6 +134,10 @@ pub fn print_notes(economist: TestClient, order_id: Int, notes: Int) -> Reply {
 }
 
 pub fn void(movement_id: Int) -> Reply { admin().post("/movements/{movement_id}/void", "") }
+
+pub fn correct(movement_id: Int, notes: Int, client: TestClient = admin()) -> Reply {
+  client.post("/movements/{movement_id}/correct", json.object().put("notes", notes).finish())
+}
 
 pub fn add_holiday(
   economist: TestClient,
