@@ -2,6 +2,7 @@ import json
 import keys
 import random
 import server/scenarios { Reply }
+import ./books
 import ./scene { Staff, created, open_for_business, with_server }
 import ./history
 import ./wire
@@ -85,6 +86,8 @@ fn total(lines: [Line], kind: Kind, branch: Int? = none) -> Int {
     .sum(line => line.notes)
 }
 
+fn printed(lines: [Line]) -> Int { total(lines, :opening) + total(lines, :printing) }
+
 fn circulating(lines: [Line], days_ago: Int) -> Int {
   by_then = lines.filter(line => line.days_ago >= days_ago)
   total(by_then, :opening, 0) + total(by_then, :issue) - total(by_then, :deposit)
@@ -109,6 +112,7 @@ fn was_any_place_overdrawn(lines: [Line], days_ago: Int) -> Bool {
 }
 
 fn makes_sense(lines: [Line]) -> Bool {
+  if printed(lines) > books.max_notes { return false }
   lines.all(line => not was_any_place_overdrawn(lines, line.days_ago)) and lines.all(line => {
     id = line.settles else return true
     lines.count(other => other.settles == id) == 1
@@ -174,7 +178,7 @@ fn send(staff: Staff, line: Line) -> Reply {
 
 fn expect_figures(staff: Staff, lines: [Line]) {
   position = staff.eve.get("/denominations/1/position")
-  expect position.int_at("printed") == total(lines, :opening) + total(lines, :printing)
+  expect position.int_at("printed") == printed(lines)
   expect position.int_at("in_circulation") == circulating(lines, 0)
   expect position.int_at("destroyed") == total(lines, :destruction)
   expect staff.eve.get("/denominations/1/life").int_at("days") == life_days(lines)
@@ -187,7 +191,36 @@ fn expect_figures(staff: Staff, lines: [Line]) {
   }
 }
 
-test "the server takes just the movements and voids that a plain journal does" (seed: u32) {
+// Tries the counts on each side of the fewest and the most that an opening could have had, and then
+// an ordinary one.
+fn correct_an_opening(edit rng: random.Rng, edit lines: List<Line>) {
+  opening = copy (rng.choice(lines.filter(line => line.kind == :opening)) else return)
+  at = lines.find(opening) else panic("it's one of the lines")
+  held = lines.filter(line => line.days_ago <= opening.days_ago).map(line => {
+    if opening.branch == 0 { return circulating(lines, line.days_ago) }
+    stock(lines.filter(other => other.days_ago >= line.days_ago), opening.branch)[1]
+  })
+
+  fewest = opening.notes - (held.min() else panic("its own day is one of those"))
+  most = opening.notes + books.max_notes - printed(lines)
+  for notes in [fewest - 1, fewest, most + 1, most, fewest + [0, 2000, 10_000][rng.below(3)]] {
+    var amended = copy lines
+    amended[at].notes = notes
+    reply = scene.correct(lines[at].id, notes)
+    if not (1 <= notes <= books.max_notes) {
+      expect reply.status() == 400
+    } else if makes_sense(amended) {
+      amended[at].id = created(reply)
+      lines = amended
+    } else {
+      expect reply.status() == 409
+    }
+  }
+}
+
+test "the server takes just the movements, voids and corrections that a plain journal does" (
+  seed: u32,
+) {
   set_time_limit(120s)
   with_server(() => {
     staff = open_for_business()
@@ -213,6 +246,7 @@ test "the server takes just the movements and voids that a plain journal does" (
         }
       }
 
+      if step % 10 == 5 { correct_an_opening(edit rng, edit lines) }
       if step % 10 == 0 { expect_figures(staff, lines) }
     }
   })
