@@ -37,6 +37,7 @@ const for_admins: List<Text> = [
   "POST /branches",
   "POST /banks",
   "POST /movements/1/void",
+  "POST /movements/1/correct",
 ]
 
 const for_everyone: List<Text> = [
@@ -133,6 +134,7 @@ fn set_up_trade(_name: Str) -> Customer {
   _ = created(scene.sort(staff.bo, created(scene.deposit(staff.bo, 4)), reusable: 2, worn: 2))
   _ = created(scene.destroy(staff.bo, 1))
   expect scene.void(created(scene.issue(staff.bo, bundles: 1))).status() == 200
+  _ = created(scene.correct(2, notes: 2500))
   Customer { people: [scene.admin(), staff.eve, staff.ann, staff.bo] }
 }
 

@@ -1,8 +1,10 @@
-// Looking through the movements that have been recorded, and voiding mistakes.
+// Looking through the movements that have been recorded, and voiding or correcting mistakes.
+import json { Json }
 import server/db { Page, Tx }
-import server/http
+import server/http { Created }
 import server/verbs { Verbs }
 import ./access { Admin, Viewer }
+import ./books { Quantity }
 import ./ledger { Entry, Status }
 import ./movement { Kind }
 import ./wire { Paging }
@@ -10,6 +12,7 @@ import ./wire { Paging }
 pub fn add_routes(edit router: http.Router<access.Login>) {
   router.read("GET /movements", list)
   router.change("POST /movements/:id/void", void_movement)
+  router.change("POST /movements/:id/correct", correct_opening)
 }
 
 data Filter is http.Query {
@@ -34,3 +37,9 @@ fn list(viewer: Viewer, filter: Filter, paging: Paging) -> Page<Entry> {
 }
 
 fn void_movement(admin: Admin, edit tx: Tx, id: Int) -> Entry { ledger.void(edit tx, admin, id) }
+
+data Correction is Json { notes: Quantity }
+
+fn correct_opening(admin: Admin, edit tx: Tx, id: Int, correction: Correction) -> Created<Entry> {
+  Created(ledger.correct(edit tx, admin, id, correction.notes))
+}

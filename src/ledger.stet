@@ -6,7 +6,7 @@ import time { Date }
 import server/db { Tx }
 import server/row
 import ./access { Admin, Cashier, Economist }
-import ./books { Books, Count, Vault }
+import ./books { Books, Count, Quantity, Vault }
 import ./movement { Kind, Movement }
 import ./refusals { Extremes, Lows, Refusal, Since }
 
@@ -170,7 +170,10 @@ fn record(edit tx: Tx, account_id: Int, movement: Movement) -> Entry {
 
   since = read_since(edit tx, movement, before)
   save_books(edit tx, movement.denomination_id, before, refusals.apply(movement, before, since))
+  add_entry(edit tx, account_id, movement)
+}
 
+fn add_entry(edit tx: Tx, account_id: Int, movement: Movement) -> Entry {
   status = first_status(movement.kind)
   row.required(tx.execute_one<Entry>("""
     insert into {access.journal_for_ledger()}
@@ -183,18 +186,21 @@ fn record(edit tx: Tx, account_id: Int, movement: Movement) -> Entry {
     """))
 }
 
-// Undoes a movement that was recorded by mistake. It stays in the journal, but counts for nothing.
-pub fn void(edit tx: Tx, admin: Admin, id: Int) -> Entry {
-  movement = read_entry(edit tx, id).movement
-  before = lock_books(edit tx, movement.denomination_id)
-
-  // The status may have changed while this waited for the lock.
+// Call this after `lock_books`, since the status may change while that waits.
+fn live_status(edit tx: Tx, id: Int) -> Status {
   status = read_entry(edit tx, id).status
   if status == :void {
     fail error.conflict("It's already void.", code: "already_void")
   }
 
-  if status != first_status(movement.kind) {
+  status
+}
+
+// Undoes a movement that was recorded by mistake. It stays in the journal, but counts for nothing.
+pub fn void(edit tx: Tx, admin: Admin, id: Int) -> Entry {
+  movement = read_entry(edit tx, id).movement
+  before = lock_books(edit tx, movement.denomination_id)
+  if live_status(edit tx, id) != first_status(movement.kind) {
     fail error.conflict("Void its sorting or its arrival first.", code: "settled")
   }
 
@@ -208,6 +214,29 @@ pub fn void(edit tx: Tx, admin: Admin, id: Int) -> Entry {
     )
   }
 
+  mark_void(edit tx, admin, id)
+}
+
+// Voids an opening, and returns another that has the true count. The books go straight from the one
+// count to the other, so nothing between them is judged or saved.
+pub fn correct(edit tx: Tx, admin: Admin, id: Int, notes: Quantity) -> Entry {
+  opening = read_entry(edit tx, id).movement
+  if opening.kind != :opening {
+    fail error.conflict("Only an opening balance can be corrected.", code: "not_an_opening")
+  }
+
+  before = lock_books(edit tx, opening.denomination_id)
+  _ = live_status(edit tx, id)
+
+  since = read_since(edit tx, opening, before)
+  after = refusals.correct(opening, notes, before, since) catch refusal { fail refusal.in_full() }
+  save_books(edit tx, opening.denomination_id, before, after)
+
+  _ = mark_void(edit tx, admin, id)
+  add_entry(edit tx, admin.id, Movement { ..opening, notes })
+}
+
+fn mark_void(edit tx: Tx, admin: Admin, id: Int) -> Entry {
   row.required(tx.execute_one<Entry>("""
     update {access.journal_for_ledger()}
     set status = 'void', voided_by = {admin.id}, voided_at = now()

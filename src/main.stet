@@ -32,12 +32,15 @@ claim before ledger.save_books(_, id, was, _) inside db.change {
   any ledger.lock_books(_, locked_id) returned locked { locked_id == id and identical(locked, was) }
 }
 
-// What's saved is the result of a movement or a void that those books allow.
+// What's saved is the result of a movement, a void or a correction that those books allow.
 claim before ledger.save_books(_, _, was, now) inside db.change {
   (any refusals.apply(_, given, _) returned allowed {
     identical(given, was) and identical(allowed, now)
   })
     or (any refusals.undo(_, given, _) returned allowed {
+      identical(given, was) and identical(allowed, now)
+    })
+    or (any refusals.correct(_, _, given, _) returned allowed {
       identical(given, was) and identical(allowed, now)
     })
 }

@@ -1,7 +1,7 @@
-// Whether the books allow a movement or a void, and how much a refusal tells.
+// Whether the books allow a movement, a void or a correction, and how much a refusal tells.
 import error
 import sql { Row }
-import ./books { Books, Count, TooFew }
+import ./books { Books, Count, Place, Quantity, TooFew, Transfer }
 import ./movement { Movement }
 
 // The fewest and the most notes that have circulated since the end of a movement's day, going by
@@ -61,6 +61,48 @@ pub fn undo(movement: Movement, before: Books, since: Since) -> Books {
   after = movement.undone_from(before) catch too_few { fail Refusal.too_few(too_few) }
   check_lows(movement, since.vault, before, after)
   check_history(since.circulation, after.circulating - before.circulating)
+  after
+}
+
+// Gives an opening the count `notes`. Only the difference moves, since later movements may rest on
+// the others.
+pub fn correct(opening: Movement, notes: Quantity, before: Books, since: Since) -> Books {
+  proved require opening.kind == :opening
+
+  spec gained = notes - opening.notes
+  claim succeeds
+    == (before.printed + gained <= books.max_notes
+      and if opening.branch_id is some(branch) {
+        min(before.vault(branch).ready, since.vault.ready) + gained >= 0
+      } else {
+        before.circulating + gained >= 0 and stays_possible(since.circulation, gained)
+      })
+
+  // Each place changes by just the difference that the true count would have made at first.
+  claim every first: Books {
+    every place: Place {
+      if succeeds
+          and opening.applied_to(first) returns mistyped
+          and (Movement { ..opening, notes }).applied_to(first) returns intended {
+        result.held(place) - before.held(place) == intended.held(place) - mistyped.held(place)
+      }
+    }
+  }
+
+  change = notes - opening.notes
+  opened: Place = if opening.branch_id is some(branch) { :ready(branch) } else { :circulation }
+  difference = Transfer { from: :press, to: opened, notes: change.abs() }
+  var after = copy before
+  after.apply(if change < 0 { difference.reversed() } else { difference }) catch too_few {
+    fail Refusal.too_few(too_few)
+  }
+
+  if opened == :circulation {
+    check_history(since.circulation, change)
+  } else if since.vault.ready + change < 0 {
+    fail Refusal.ready_overdrawn(since.vault.ready + change)
+  }
+
   after
 }
 
