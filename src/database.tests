@@ -176,3 +176,19 @@ test "a vault that an old journal overdraws can still trade, but not be overdraw
     _ = created(scene.issue(ann, bundles: 16, day: "2027-02-01"))
   })
 }
+
+test "an old overdraft only stops a correction whose count leaves it there" {
+  overdrawn_again: Sql = """
+    with taken as (update vault set ready = 2000), given as (update supply set circulating = 0)
+    insert into movement
+      (kind, day, notes, worn, settles_id, status, denomination_id, branch_id, recorded_by)
+    select *, 'done', 1, 1, 1 from (values
+      ('issue', date '2027-02-10', 1800, null, null),
+      ('deposit', '2027-02-20', 2300, null, null),
+      ('sorting', '2027-02-20', 2300, 0, 4)) recorded
+    """
+  test_db.run(main.main, Migrations.steps, inserts: [overdrawn_in_january, overdrawn_again], () => {
+    expect scene.correct(1, notes: 2299).contains("leave -1 ready notes")
+    _ = created(scene.correct(1, notes: 2300))
+  })
+}

@@ -141,3 +141,83 @@ test "an admin corrects mistyped openings that later movements rest on" {
     expect all_records(eve) == after
   })
 }
+
+// Returns the reports on half a year's trade, from books that were opened with these counts.
+fn reports_after_opening(circulating: Int, ready: Int) -> List<Text> {
+  var reports = List<Text>()
+  with_server(() => {
+    staff = scene.start_empty_books()
+    (eve, ann, day) = (staff.eve, staff.ann, days_ago(100))
+    _ = created(scene.add_opening(eve, circulating, days_ago(180)))
+    _ = created(scene.add_opening(eve, ready, days_ago(170), branch_id: 1))
+    _ = created(scene.issue(ann, bundles: 9, day))
+    _ = created(scene.sort(ann, created(scene.deposit(ann, 700, day)), 200, worn: 500, day))
+    _ = created(scene.destroy(ann, 500, day))
+    _ = created(scene.add_holiday(eve, days_ago(3), scene.days_ahead(3), percent: 10))
+    if circulating != 10_000 { _ = created(correct(1, 10_000)) }
+    if ready != 2000 { _ = created(correct(2, 2000)) }
+
+    paths = [
+      "/vaults", "/denominations/1/position", "/denominations/1/life", "/proposal", "/shortages",
+    ]
+    reports = paths.map(path => eve.get(path).body)
+  })
+
+  reports
+}
+
+test "after a correction, every report is what the true count would have given" {
+  (circulating, ready) = each((100_000, 900), (1, 20_000))
+  expect reports_after_opening(circulating, ready) == reports_after_opening(10_000, 2000)
+}
+
+test "an opening is corrected once, and not below an issue that's made at the same time" {
+  set_time_limit(120s)
+  with_server(() => {
+    (staff, al) = (open_for_business(), scene.add_admin("al"))
+    statuses = simulate(
+      only: [],
+      () => tasks.all(
+        () => correct(2, 500).status(),
+        () => correct(2, 600, al).status(),
+        () => scene.issue(staff.ann, bundles: 10).status(),
+      ),
+    )
+
+    expect (statuses, figures(staff.eve)[2]) is ((201, 409, 409), 500)
+      | ((409, 201, 409), 600)
+      | ((409, 409, 201), 1000)
+  })
+}
+
+test "nobody sees both openings counted, or neither" {
+  set_time_limit(120s)
+  with_server(() => {
+    eve = open_for_business().eve
+    _ = simulate(
+      only: [],
+      () => tasks.all(
+        () => created(correct(1, 3000)),
+        () => for _ in 0..3 {
+          expect figures(eve) is [12_000, 10_000, 2000] | [5000, 3000, 2000]
+        },
+        () => for _ in 0..3 { expect kinds(eve, "status=done") == ["opening", "opening"] },
+      ),
+    )
+  })
+}
+
+test "a retry doesn't correct twice, even if a reply is lost" {
+  set_time_limit(120s)
+  with_server(() => {
+    eve = open_for_business().eve
+    al = scene.add_admin("al").with_header("idempotency-key", "k")
+    _ = simulate(only: [:lost_reply], () => correct(1, 3000, al))
+    expect created(correct(1, 3000, al)) == eve.get("/movements").int_at("items.0.id")
+    expect figures(eve) == [5000, 3000, 2000]
+
+    journal = eve.get("/movements")
+    expect journal.int_at("items.size") == 3
+    expect (journal.int_at("items.0.recorded_by"), journal.int_at("items.2.voided_by")) == (5, 5)
+  })
+}
