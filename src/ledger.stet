@@ -152,6 +152,20 @@ fn settle(edit tx: Tx, id: Int, day: Date) {
   tx.execute("update {access.journal_for_ledger()} set status = 'done' where id = {id}")
 }
 
+fn require_unopened(edit tx: Tx, opening: Movement) {
+  first_id = tx.one<Int>("""
+    select id from {access.journal_for_ledger()}
+    where denomination_id = {opening.denomination_id} and kind = 'opening' and status = 'done'
+      and branch_id is not distinct from {opening.branch_id}
+    """)
+    else return
+
+  fail error.conflict(
+    "That place has an opening balance. An admin can correct it with POST /movements/{first_id}/correct.",
+    code: "already_opened",
+  )
+}
+
 pub fn record_for_cashier(edit tx: Tx, cashier: Cashier, movement: Movement) -> Entry {
   proved require movement.is_work_of(cashier.branch_id)
 
@@ -166,6 +180,7 @@ pub fn record_for_economist(edit tx: Tx, economist: Economist, movement: Movemen
 
 fn record(edit tx: Tx, account_id: Int, movement: Movement) -> Entry {
   before = lock_books(edit tx, movement.denomination_id)
+  if movement.kind == :opening { require_unopened(edit tx, movement) }
   if movement.settles_id is some(id) { settle(edit tx, id, movement.day) }
 
   since = read_since(edit tx, movement, before)

@@ -1,5 +1,6 @@
 import keys
 import server/scenarios
+import ./books
 import ./scene { open_for_business, with_server }
 
 with scenarios
@@ -37,5 +38,21 @@ test "a cashier sees only their own vault" {
     expect staff.bo.get("/vaults").json_at("items")
       == `[{"denomination_id":1,"branch_id":2,`
         + `"notes":{"in_transit":0,"ready":0,"unsorted":7,"worn":0}}]`
+  })
+}
+
+test "a second opening is told how to correct the first, whatever its count" {
+  (id, branch_id) = each((1, none), (2, some(1)))
+  with_server(() => {
+    eve = open_for_business().eve
+    live_id = scene.created(scene.correct(id, 300))
+    for notes in [5, books.max_notes] {
+      refusal = scene.add_opening(eve, notes, "2027-03-01", branch_id)
+      expect refusal.status() == 409 and refusal.text_at("code") == "already_opened"
+      expect refusal.contains("An admin can correct it with POST /movements/{live_id}/correct")
+    }
+
+    expect scene.void(live_id).status() == 200
+    _ = scene.created(scene.add_opening(eve, 5, "2027-03-01", branch_id))
   })
 }
