@@ -1,6 +1,6 @@
 import keys
 import tasks
-import server/scenarios { TestClient }
+import server/scenarios { Reply, TestClient }
 import ./books
 import ./scene { correct, created, days_ago, open_for_business, void, with_server }
 
@@ -171,22 +171,28 @@ test "after a correction, every report is what the true count would have given" 
   expect reports_after_opening(circulating, ready) == reports_after_opening(10_000, 2000)
 }
 
+fn outcome(reply: Reply) -> Text {
+  if reply.status() == 201 { "saved" } else { reply.text_at("code") }
+}
+
 test "an opening is corrected once, and not below an issue that's made at the same time" {
   set_time_limit(120s)
   with_server(() => {
-    (staff, al) = (open_for_business(), scene.add_admin("al"))
-    statuses = simulate(
+    (staff, al, cy) = (open_for_business(), scene.add_admin("al"), scene.add_admin("cy"))
+    outcomes = simulate(
       only: [],
       () => tasks.all(
-        () => correct(2, 500).status(),
-        () => correct(2, 600, al).status(),
-        () => scene.issue(staff.ann, bundles: 10).status(),
+        () => outcome(correct(2, 500, al)),
+        () => outcome(correct(2, 600, cy)),
+        () => outcome(scene.issue(staff.ann, bundles: 10)),
       ),
     )
 
-    expect (statuses, figures(staff.eve)[2]) is ((201, 409, 409), 500)
-      | ((409, 201, 409), 600)
-      | ((409, 409, 201), 1000)
+    match figures(staff.eve)[2] {
+      500 => expect outcomes == ("saved", "already_void", "too_few_notes")
+      600 => expect outcomes == ("already_void", "saved", "too_few_notes")
+      ready => expect ready == 1000 and outcomes == ("too_few_notes", "too_few_notes", "saved")
+    }
   })
 }
 
