@@ -1,6 +1,6 @@
 import keys
 import server/scenarios { TestClient }
-import ./scene { created, open_for_business, with_server }
+import ./scene { created, days_ago, days_ahead, open_for_business, with_server }
 
 with scenarios
 with Keys, keys.KeyChecks = scene.secrets()
@@ -212,5 +212,22 @@ test "a holiday that's under way doesn't hide notes that it can't account for" {
     // Of the 12,000 notes that are out, this accounts for all but 11,428.
     _ = created(scene.add_holiday(staff.eve, "2027-02-01", "2027-03-31", percent: 5))
     expect staff.eve.get("/proposal").int_at("items.0.order.needed.peak") == 17_142
+  })
+}
+
+test "a quiet vault isn't ranked ahead of one that's running short" {
+  with_server(() => {
+    staff = scene.start_empty_books()
+    _ = created(scene.add_opening(staff.eve, 1_000_000, days_ago(800)))
+    _ = created(scene.add_opening(staff.eve, 12_000, days_ago(800), branch_id: 1))
+    _ = created(scene.add_opening(staff.eve, 39_500, days_ago(800), branch_id: 2))
+    old_id = created(scene.issue(staff.ann, bundles: 10, day: days_ago(400)))
+    _ = created(scene.issue(staff.ann, bundles: 10))
+    _ = created(scene.issue(staff.bo, bundles: 365, day: days_ago(364)))
+    expect shortages(staff.eve) == ["South {days_ahead(31)}"]
+
+    // Without that issue, North counts as new.
+    expect scene.void(old_id).status() == 200
+    expect shortages(staff.eve) == ["North {days_ahead(12)}", "South {days_ahead(31)}"]
   })
 }
