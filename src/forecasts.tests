@@ -1,4 +1,6 @@
+import json
 import keys
+import random
 import server/scenarios { TestClient }
 import ./scene { created, days_ago, days_ahead, open_for_business, with_server }
 
@@ -229,5 +231,75 @@ test "a quiet vault isn't ranked ahead of one that's running short" {
     // Without that issue, North counts as new.
     expect scene.void(old_id).status() == 200
     expect shortages(staff.eve) == ["North {days_ahead(12)}", "South {days_ahead(31)}"]
+  })
+}
+
+// ## A plain model of the shortages
+
+data Trade { days_ago: Int, issued: Int = 0, reusable: Int = 0 }
+
+// Records a few movements on both sides of the start of the last year, and returns the issues and
+// sortings that stand.
+fn trade_at_random(edit rng: random.Rng, cashier: TestClient, denomination_id: Int) -> List<Trade> {
+  var trades = List<Trade>()
+  for _ in 0..5 {
+    var trade = Trade { days_ago: [0, 0, 1, 30, 200, 364, 365, 800][rng.below(8)] }
+    dated = json.object().put("day", days_ago(trade.days_ago))
+    with_bank = dated.put("denomination_id", denomination_id).put("bank_id", 1)
+    id = if rng.below(2) == 0 {
+      trade.issued = 400
+      created(cashier.post("/issues", with_bank.put("bundles", 4).finish()))
+    } else {
+      deposit_id = created(cashier.post("/deposits", with_bank.put("notes", 90).finish()))
+      trade.reusable = 45 * rng.below(3)
+      sorting = dated.put("deposit_id", deposit_id).put("reusable", trade.reusable)
+      created(cashier.post("/sortings", sorting.put("worn", 90 - trade.reusable).finish()))
+    }
+
+    if rng.below(3) == 0 { expect scene.void(id).status() == 200 } else { trades.push(trade) }
+  }
+
+  trades
+}
+
+// Returns how many days from today a vault runs short, if it does in the 671 that are planned for.
+fn first_short_day(ready: Int, trades: [Trade]) -> Int? {
+  days_trading = min((try trades.map(trade => trade.days_ago).max()) + 1, 365)
+  recent = trades.filter(trade => trade.days_ago < 365)
+
+  // The stock is in parts of a note, so that a day's share of the year's trade is whole.
+  var stock = ready * days_trading
+  for day in 1..=671 {
+    stock -= recent.sum(trade => trade.issued)
+    if stock < 0 { return day }
+    stock += recent.sum(trade => trade.reusable)
+  }
+
+  none
+}
+
+test "each vault's rates are spread over as much of the last year as it has traded for" (
+  seed: u32,
+) {
+  set_time_limit(120s)
+  with_server(() => {
+    staff = scene.start_empty_books()
+    _ = created(staff.eve.post("/denominations", scene.tens.replace(`value": 10`, `value": 50`)))
+    var rng = random.new(seed), due = List<(Int, Text)>()
+    for id in [1, 2] {
+      _ = created(scene.add_opening(staff.eve, 10_000, days_ago(900), denomination_id: id))
+      for (branch_id, name, cashier) in [(1, "North", staff.ann), (2, "South", staff.bo)] {
+        _ = created(scene.add_opening(staff.eve, 3000, days_ago(900), branch_id, id))
+        trades = trade_at_random(edit rng, cashier, id)
+
+        // It keeps just 500 notes, so that even one issue a year would leave it short.
+        sent = 2500 + trades.sum(trade => trade.reusable - trade.issued)
+        shipment = json.object().put("denomination_id", id).put("to_branch_id", 3 - branch_id)
+        _ = created(cashier.post("/shipments", shipment.put("notes", sent).finish()))
+        if first_short_day(500, trades) is some(day) { due.push((day, name)) }
+      }
+    }
+
+    expect shortages(staff.eve) == due.sorted().map(((day, name)) => "{name} {days_ahead(day)}")
   })
 }

@@ -82,8 +82,14 @@ pub fn open_for_business() -> Staff {
 pub fn days_ahead(days: Int) -> Text { "{history.days_after(wire.today(), days)}" }
 pub fn days_ago(days: Int) -> Text { days_ahead(-days) }
 
-pub fn add_opening(economist: TestClient, notes: Int, day: Str, branch_id: Int? = none) -> Reply {
-  body = json.object().put("denomination_id", 1).put("branch_id", branch_id)
+pub fn add_opening(
+  economist: TestClient,
+  notes: Int,
+  day: Str,
+  branch_id: Int? = none,
+  denomination_id: Int = 1,
+) -> Reply {
+  body = json.object().put("denomination_id", denomination_id).put("branch_id", branch_id)
   economist.post("/openings", body.put("notes", notes).put("day", day).finish())
 }
 
