@@ -40,4 +40,4 @@
 - Where holidays overlap, the highest uplift applies. If every day on record was a holiday, the projection starts from today's circulation.
 - The peak may fall in the rest of this year, and is never less than today's circulation.
 - What's unprinted of an order for next year or any earlier one counts as on order, until it's canceled, since a late printer still owes the notes. So the proposal falls to zero once it has been placed.
-- A vault's rates run from its first issue or sorting in the last 365 days. One that has issued nothing in that time is never shown as running short.
+- A vault's rates are taken over all of the last 365 days if it has an issue or a sorting of that denomination, not void, from before them. Otherwise they run from its first. One that has issued nothing in those days is never shown as running short.

@@ -306,5 +306,14 @@ pub Migrations is db.Schema {
           add constraint first_admin_has_no_stored_token check (id <> 1 or token_hash is null)
         """,
     ),
+    // Finds a vault's first issue or sorting, without reading the years since.
+    db.step(
+      "index_trade_by_vault",
+      """
+        create index concurrently if not exists trade_by_vault
+          on movement (denomination_id, branch_id, day)
+          where kind in ('issue', 'sorting') and status <> 'void'
+        """,
+    ),
   ]
 }

@@ -167,11 +167,11 @@ test "shortages of all the denominations are ranked together, and ties go by bra
   })
 }
 
-test "a vault's rates start at its first issue or sorting in the last 365 days" {
+test "a new vault's rates start at its first issue or sorting" {
   with_server(() => {
     staff = open_for_business()
-    _ = created(scene.issue(staff.ann, bundles: 18, day: "2026-03-01"))
-    _ = created(scene.deposit(staff.ann, 5, day: "2026-06-01"))
+    _ = created(scene.ship(staff.ann, 2, notes: 1800, day: "2026-03-01"))
+    for day in ["2026-03-01", "2026-06-01"] { _ = created(scene.deposit(staff.ann, 5, day)) }
     expect scene.void(created(scene.issue(staff.ann, 1, day: "2026-07-01"))).status() == 200
     _ = created(scene.issue(staff.ann, bundles: 1))
     expect shortages(staff.eve) == ["North 2027-03-03"]

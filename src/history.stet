@@ -64,22 +64,26 @@ fn replay(totals: [DayTotals], circulating: Count, since: Date, today: Date) -> 
 
 pub data BranchTurnover is Row { id: Int, name: Text, turnover: Turnover }
 
-// Each vault's days run from its first issue or sorting in the last year, so that a new branch's
-// rates aren't spread over the time before it opened.
+// A vault that traded before the last year has all of its days. Any other's run from its first
+// issue or sorting, so that a new branch's rates aren't spread over the time before it opened.
 pub fn turnovers(
   edit tx: Tx,
   economist: Economist,
   denomination_id: Int,
   today: Date,
 ) -> List<BranchTurnover> {
+  trade = access.live_journal(economist)
+    .where("denomination_id = {denomination_id} and kind in ('issue', 'sorting')")
+  year_start = window_start(today)
   tx.all<BranchTurnover>("""
-    select branch.id, branch.name, days, issued, reusable from (
-      select branch_id, {today}::date - min(day) + 1 as days,
+    select branch.id, branch.name, issued, reusable,
+      {today}::date + 1 - greatest({year_start}::date,
+        (select min(day) from {trade} where branch_id = totals.branch_id)) as days
+    from (
+      select branch_id,
         coalesce(sum(notes) filter (where kind = 'issue'), 0)::bigint as issued,
         coalesce(sum(notes - worn) filter (where kind = 'sorting'), 0)::bigint as reusable
-      from {access.live_journal(economist)}
-      where denomination_id = {denomination_id} and kind in ('issue', 'sorting')
-        and day between {window_start(today)} and {today}
+      from {trade} where day between {year_start} and {today}
       group by branch_id) totals
     join {access.branches()} on branch.id = totals.branch_id
     """)
