@@ -234,6 +234,33 @@ test "a quiet vault isn't ranked ahead of one that's running short" {
   })
 }
 
+test "books that are opened during a holiday don't count its uplift twice" {
+  with_server(() => {
+    eve = scene.start_empty_books().eve
+    _ = created(scene.add_holiday(eve, days_ago(5), days_ahead(5), percent: 20))
+    _ = created(scene.add_opening(eve, 12_000, days_ago(0)))
+    first = eve.get("/proposal")
+    expect first.int_at("items.0.order.needed.peak") == 12_000
+    expect first.int_at("items.0.order.needed.reserve") == 1200
+
+    _ = created(scene.add_holiday(eve, days_ahead(100), days_ahead(110), percent: 50))
+    second = eve.get("/proposal")
+    expect second.int_at("items.0.order.needed.peak") == 15_000
+    expect second.text_at("items.0.peak_day") == days_ahead(100)
+  })
+}
+
+test "a vault needs no notes for the holiday that the books were opened in" {
+  with_server(() => {
+    staff = scene.start_empty_books()
+    _ = created(scene.add_holiday(staff.eve, days_ago(5), days_ahead(5), percent: 20))
+    _ = created(scene.add_opening(staff.eve, 11_900, days_ago(2)))
+    _ = created(scene.add_opening(staff.eve, 1100, days_ago(2), branch_id: 1))
+    _ = created(scene.issue(staff.ann, bundles: 1))
+    expect shortages(staff.eve) == ["North {days_ahead(11)}"]
+  })
+}
+
 // ## A plain model of the shortages
 
 data Trade { days_ago: Int, issued: Int = 0, reusable: Int = 0 }
