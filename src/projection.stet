@@ -50,6 +50,13 @@ pub fn outlook(circulating: Count, past: History, seasons: [Season], today: Date
   // No more notes are expected back than today's holiday accounts for, to the nearest note.
   claim (result.baseline + 1) * (1000 + result.uplifts[0].units) > circulating * 1000
 
+  // No uplift is counted twice. Today is only projected above what's out if that starts from the
+  // count of a day that wasn't a holiday.
+  claim level(result.baseline, 0, 0, result.uplifts[0]) <= circulating
+    or any index, notes in past.circulation {
+      notes == result.baseline and not was_holiday(past, index, seasons)
+    }
+
   // The baseline is the latest ordinary day's circulation, raised no further than that takes.
   spec ordinary = last_ordinary_level(past, seasons) else circulating
   claim result.baseline >= ordinary
