@@ -37,7 +37,7 @@
 - Economists enter each holiday's dates and uplift, for each year. One that isn't entered isn't allowed for.
 - A denomination's history starts at its opening balance of circulation, or else when its notes first circulate.
 - Worn notes only count toward the life once they're destroyed, so a backlog at the shredder makes notes seem to last longer.
-- Where holidays overlap, the highest uplift applies. If every day on record was a holiday, the projection starts from today's circulation.
+- Where holidays overlap, the highest uplift applies. If every day on record in the last 365 was a holiday, the projection starts from today's circulation without today's uplift, rounded down, for the proposal and the shortages alike.
 - The peak may fall in the rest of this year, and is never less than today's circulation.
 - What's unprinted of an order for next year or any earlier one counts as on order, until it's canceled, since a late printer still owes the notes. So the proposal falls to zero once it has been placed.
 - A vault's rates are taken over all of the last 365 days if it has an issue or a sorting of that denomination, not void, from before them. Otherwise they run from its first. One that has issued nothing in those days is never shown as running short.

@@ -57,8 +57,9 @@ pub fn outlook(circulating: Count, past: History, seasons: [Season], today: Date
       notes == result.baseline and not was_holiday(past, index, seasons)
     }
 
-  // The baseline is the latest ordinary day's circulation, raised no further than that takes.
-  spec ordinary = last_ordinary_level(past, seasons) else circulating
+  // The baseline is the latest ordinary day's circulation, if there is one, raised no further than
+  // to today's without its holiday.
+  spec ordinary = last_ordinary_level(past, seasons) else 0
   claim result.baseline >= ordinary
   claim result.baseline == ordinary
     or result.baseline * (1000 + result.uplifts[0].units) <= circulating * 1000
@@ -78,7 +79,7 @@ pub fn outlook(circulating: Count, past: History, seasons: [Season], today: Date
   without_holiday = circulating * policy.whole / (policy.whole + uplift_on(seasons, today).units)
   Outlook {
     circulating,
-    baseline: max(last_ordinary_level(past, seasons) else circulating, without_holiday),
+    baseline: max(last_ordinary_level(past, seasons) else without_holiday, without_holiday),
     uplifts: today.through(last_day).map(day => uplift_on(seasons, day)),
   }
 }

@@ -26,8 +26,12 @@ test "a holiday that's under way isn't counted twice, or below what's out" {
   expect outlook_with([season("2027-12-20", "2027-12-22", 20)]).levels(0)[..3] == [1300, 1300, 1083]
 }
 
-test "with no ordinary day on record, today's circulation is the baseline" {
-  expect outlook_with([season("2000-01-01", "9999-12-31", 20)]).baseline == 1300
+test "with no ordinary day on record, the baseline is today's circulation without its uplift" {
+  expect outlook_with([season("2000-01-01", "9999-12-31", 20)]).baseline == 1083
+
+  // A higher holiday that ended yesterday takes nothing off.
+  seasons = [season("2027-12-19", "2027-12-20", 50), season("2027-12-21", "2027-12-21", 10)]
+  expect outlook_with(seasons).baseline == 1181
 }
 
 test "the outlook runs through the end of next year" {
