@@ -160,6 +160,21 @@ fn shortages_of(
   denomination: Denomination,
   today: Date,
 ) -> List<Shortage> {
+  // Nothing is read for another denomination.
+  claim before ledger.read_books(_, _, asked) { asked == denomination.id }
+  claim before history.read(_, _, asked, _, _) { asked == denomination.id }
+  claim before holidays.seasons_of(_, _, asked) { asked == denomination.id }
+  claim before history.turnovers(_, _, asked, _) { asked == denomination.id }
+
+  // The holidays that were read are the ones that are planned for.
+  claim before projection.outlook(_, _, given, _) {
+    any holidays.seasons_of(_, _, _) returned own { given == own }
+  }
+
+  claim before shortages_among(_, _, _, given, _) {
+    any projection.outlook(_, _, _, _) returned own { given == own }
+  }
+
   id = denomination.id
   books = ledger.read_books(edit tx, economist, id)
   past = history.read(edit tx, economist, id, books.circulating, today)

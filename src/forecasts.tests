@@ -261,6 +261,25 @@ test "a vault needs no notes for the holiday that the books were opened in" {
   })
 }
 
+test "each denomination's shortages use its own holidays" {
+  with_server(() => {
+    staff = scene.start_empty_books()
+    (eve, day) = (staff.eve, days_ago(364))
+    _ = created(eve.post("/denominations", scene.tens.replace(`value": 10`, `value": 50`)))
+    for id in [1, 2] {
+      _ = created(scene.add_opening(eve, 63_500, day, denomination_id: id))
+      _ = created(scene.add_opening(eve, 46_500, day, branch_id: 1, denomination_id: id))
+      issue = json.object().put("denomination_id", id).put("bank_id", 1).put("bundles", 365)
+      _ = created(staff.ann.post("/issues", issue.put("day", day).finish()))
+    }
+
+    _ = created(scene.add_holiday(eve, days_ahead(10), days_ahead(10), 20, denomination_id: 2))
+    expect shortages(eve) == ["North {days_ahead(10)}", "North {days_ahead(101)}"]
+    reply = eve.get("/shortages")
+    expect [0, 1].map(i => reply.int_at("items.{i}.denomination_id")) == [2, 1]
+  })
+}
+
 // ## A plain model of the shortages
 
 data Trade { days_ago: Int, issued: Int = 0, reusable: Int = 0 }
