@@ -116,7 +116,7 @@ def model_order(log, today, holiday):
 
 def model_short_day(own_log, log, today, holiday):
     recent = last_year(own_log, today)
-    days = (today - recent[0][0]).days + 1
+    days = 365 if len(recent) < len(own_log) else (today - recent[0][0]).days + 1
     issued = sum(out for _, out, _, _ in recent)
     share = Fraction(issued, sum(out for _, out, _, _ in last_year(log, today)))
     for_holiday = ceil(share * ceil(Fraction(circulating_on(today, log), 4)))
@@ -138,11 +138,12 @@ def check_a_year():
     )
     post(ADMIN, "/banks", name="Harbour")
     post(ADMIN, "/denominations", face_value=10, bundle_size=BUNDLE, policy=policy)
-    post(ADMIN, "/openings", denomination_id=1, notes=IN_CIRCULATION, day=days[0])
+    mistyped = post(ADMIN, "/openings", denomination_id=1, notes=10 * IN_CIRCULATION, day=days[0])
     post(ADMIN, "/holidays", name="Fair", first_day=holiday, last_day=holiday, uplift_percent=25)
     with ThreadPoolExecutor(BRANCHES) as pool:
         logs = dict(pool.map(lambda number: trade(number, days), range(BRANCHES)))
     log = sum(logs.values(), [])
+    post(ADMIN, f"/movements/{mistyped}/correct", notes=IN_CIRCULATION)
 
     today = None
     while today != utc_today():  # If midnight passes, ask again.
@@ -166,7 +167,9 @@ def check_a_year():
 def check_the_largest_figures():
     policy = dict(batch_size=1, reserve_percent=500, yearly_growth_percent=500, assumed_life_days=1)
     largest = post(ADMIN, "/denominations", face_value=10**12, bundle_size=MAX_NOTES, policy=policy)
-    post(ADMIN, "/openings", denomination_id=largest, notes=MAX_NOTES, day="1900-01-01")
+    opening = post(ADMIN, "/openings", denomination_id=largest, notes=MAX_NOTES, day="1900-01-01")
+    for notes in [MAX_NOTES, 1, MAX_NOTES]:
+        opening = post(ADMIN, f"/movements/{opening}/correct", notes=notes)
     post(ADMIN, "/print-orders", denomination_id=largest, year=1900, batches=MAX_NOTES)
     always = dict(first_day="1900-01-01", last_day="9999-12-31")
     post(ADMIN, "/holidays", name="x" * 100, uplift_percent=500, **always)
