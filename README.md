@@ -74,7 +74,7 @@ Bodies are JSON, and `?` marks an optional field. An admin may also do whatever 
 - **The order** is the peak, plus the reserve, plus the notes that will wear out by the end of next year, less those that are circulating, ready, in transit or already on order. It's rounded up to whole batches.
 - **A vault runs short** on the first day that its ready notes can't meet demand, if nothing reaches it. It goes on issuing notes, and sorting out reusable ones, at its rates of the last year, and meets a share of each holiday in proportion to what it has issued. A new vault's rates run from its first issue or sorting. An older one's are spread over all 365 days, however quiet, so a vault that reopens is warned of late.
 
-NOTES.md has the finer rules, and the open questions.
+NOTES.md has the finer rules, and any open question.
 
 ## What's proved, and what isn't
 
@@ -86,16 +86,18 @@ The books:
 
 - A denomination's books, and the position made from them, always balance: printed notes equal those in vaults, in transit, in circulation and destroyed. That the position has each figure under the right heading is only tested.
 - The books allow a movement just when the place that it draws on has enough notes, and a void just when the places that received them still do. On every day since its own, either also has to keep circulation between zero and a trillion, and not take its vault's ready or worn notes below zero. Finding the lowest and highest figures since that day is only tested.
-- Only ready notes can be issued or shipped. Voids apart, notes only become ready by an opening balance, by arriving where they were sent, or by being sorted as reusable. They only leave transit by arriving, only a sorting reduces the unsorted notes, and worn notes only leave for the shredder.
+- Only ready notes can be issued or shipped. Voids apart, notes only become ready by an opening balance or its correction, by arriving where they were sent, or by being sorted as reusable. They only leave transit by arriving, only a sorting reduces the unsorted notes, and worn notes only leave for the shredder.
 - Undoing a movement straight away leaves every place as it was.
-- Every route that saves the books has called for their lock in the same transaction, and saves the result of a movement or a void that they allowed.
+- The books allow a correction just when the new count keeps the opening's place at or above zero on every day since, and doesn't pass the trillion. Every place then changes by just the difference that the true count would have made at first. Finding the place's past, and putting the new opening in the journal, are only tested.
+- Every route that saves the books has called for their lock in the same transaction, and saves the result of a movement, a void or a correction that they allowed.
 
 The forecasts, given the books, the last year's history, the holidays, the open orders and each vault's rates:
 
 - The life follows the formula above, rounded down to whole days, and to no less than one.
-- The projection has just the days from today through 31 December of next year. Each is the starting figure above, with the growth up to that day and its highest holiday, rounded up to a whole note. Today's is never less than what's out.
+- The projection has just the days from today through 31 December of next year. Each is the starting figure above, with the growth up to that day and its highest holiday, rounded up to a whole note. Today's is never less than what's out, and is only more if it starts from a day that wasn't a holiday.
 - The order covers every one of those days and holidays, plus the reserve and the wear, in the fewest whole batches that do, without counting on unsorted or worn notes. `peak_day` is a day on which the peak falls. The figures shown as `available` are only tested.
-- A vault runs short on the first day, from tomorrow, that its ready notes can't meet the demand described above. Each denomination's list has every such vault and no other, and the sort puts the soonest first. Giving each its own holidays and circulation, and gathering them into one report, are only tested.
+- A vault runs short on the first day, from tomorrow, that its ready notes can't meet the demand described above. Each denomination's list has every such vault and no other, and the sort puts the soonest first. Gathering them into one report is only tested.
+- A denomination's shortages ask for only its own books, history, holidays and rates, and are projected with the holidays that came back. What those queries return is only tested.
 
 Cashiers:
 
@@ -115,6 +117,7 @@ Tokens:
 
 ### Only tested
 
-- The other refusals, such as for a miscount, a date, or a printing beyond its order, and the queries behind the reports. Random movements, late entries and voids are compared with a plain journal. test/trading_year.py runs a year of trading through two real servers, and compares the reports with a plain model.
-- Roles, retries, and cashiers working at once. Thousands of generated requests look for one that gets a 500.
+- The other refusals, such as for a miscount, a date, or a printing beyond its order, and the queries behind the reports. Random movements, late entries, voids and corrections are compared with a plain journal, and random vaults' shortages with a plain model. test/trading_year.py runs a year of trading through two real servers, and compares the reports with a plain model.
+- That after a correction every report is what the true count would have given, that a refused one changes nothing, and that nobody sees one half made.
+- Roles, retries, and cashiers and admins working at once. Thousands of generated requests look for one that gets a 500.
 - Which rows a cashier sees. One test runs every route twice, with another branch having issued different amounts, and the cashier's replies have to be the same.
