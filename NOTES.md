@@ -1,7 +1,7 @@
 # Notes
 
 ## Open questions
-- Should an overdraft that a correction doesn't touch stop it? Only a journal from before vaults were checked day by day can have one. A correction is judged on the figures that its count goes into, which are the notes printed and its own place from the opening's day on. So an old overdraft in another place, or before that day, doesn't stop it, since no count could mend that.
+None.
 
 ## Rules that must always hold
 1. For each denomination, the notes printed equal those in vaults, in transit, in circulation and destroyed, exactly.
@@ -13,6 +13,9 @@
 7. Once a token's revocation or replacement has been answered, nothing is saved under it.
 8. After an opening is corrected, every figure is what it would be had the true count been entered at first, and the journal still shows both openings.
 9. A refused correction changes nothing, and nobody ever sees the books with both openings counted, or neither.
+10. A supply plan ships only ready notes, and never leaves a sender short on a day that it covers. If its shipments are recorded today, all are accepted, and the same request then proposes no more.
+11. An uncanceled order's notes are exactly its printed, outstanding and unscheduled ones, even while printings or voids are being recorded.
+12. With nothing in transit or scheduled, a plan's `short_on` agrees with `/shortages` for the days that it covers.
 
 ## Other rules
 
@@ -22,7 +25,7 @@
 - A sorting or an arrival covers the whole of its deposit or shipment, and can't be dated before it. A deposit that turns out short, or has forgeries in it, is voided and recorded again with its true count.
 - A denomination has one opening balance for circulation, and one of ready notes for each vault. They count as printed, and every other movement is added to them, so to load past records, open the books on the day that those begin. Notes that start out unsorted or worn are opened as circulating, and then deposited.
 - A second opening for one place gets `already_opened`, unless the first is void.
-- Only an admin can correct an opening. That voids it and records another for the same denomination, place and day, even if the count is the same. It's refused just when the new count would leave that place below zero at the end of some day, or pass the trillion, with `too_few_notes` or `impossible_history`. A void opening gets `already_void`, and any other kind of movement `not_an_opening`.
+- Only an admin can correct an opening. That voids it and records another for the same denomination, place and day, even if the count is the same. It's refused just when the new count would leave that place below zero at the end of some day, or pass the trillion, with `too_few_notes` or `impossible_history`. An old overdraft in another place, or before the opening's day, doesn't stop it. A void opening gets `already_void`, and any other kind of movement `not_an_opening`.
 - Every printing fills a print order that isn't canceled, and an order's printings can't exceed it. An order's year is from 1900 to 9999.
 - A void movement stays in the journal, and counts in no figure. A void is refused if the place that received the notes has had too few on any day since, or if a sorting or an arrival rests on the movement.
 - A denomination's books hold up to a trillion notes, counting those destroyed. Percentages have one decimal place and go up to 500, and only growth can be negative, down to -50.
@@ -41,3 +44,11 @@
 - The peak may fall in the rest of this year, and is never less than today's circulation.
 - What's unprinted of an order for next year or any earlier one counts as on order, until it's canceled, since a late printer still owes the notes. So the proposal falls to zero once it has been placed.
 - A vault's rates are taken over all of the last 365 days if it has an issue or a sorting of that denomination, not void, from before them. Otherwise they run from its first. One that has issued nothing in those days is never shown as running short.
+
+### Schedules and supply plans
+- `PATCH /branches/:id` changes only `transit_days`. An empty patch changes nothing, and a `name` gets 400.
+- A schedule's total is compared with the whole order, printed or not. One with several faults gets 400 first, then 404, `canceled` and `over_order`.
+- A printing fills its branch's earliest deliveries whatever its own day, even overdue ones, and even if it was recorded before the schedule.
+- A canceled order keeps its schedule, with nothing outstanding. Its printings that are in transit are still awaited.
+- What's due today isn't overdue, and meets tomorrow's demand, but can't be shipped until it's received. An overdue delivery is listed with its outstanding notes, and those aren't unscheduled.
+- A plan looks no further than its own days, so a short one may ship notes that their sender needs soon after. A vault that has issued nothing in the last 365 days can spare all its whole bundles.
