@@ -9,6 +9,7 @@ import server/auth
 import server/db { Tx }
 import server/http { SignedIn, Staff }
 import server/row
+import server/row_ids
 import server/tables
 import server/verbs
 
@@ -142,6 +143,11 @@ pub fn accounts(admin: Admin) -> sql.Writable<Accounts, sql.Everyone> {
 
 pub type Branches {}
 Branches is tables.Shared { name = "branch" }
+
+pub Branches is row_ids.Table {
+  Key = Int
+  fn column() -> row_ids.Column { Branches.whole().ids_in("id") }
+}
 
 pub fn branches() -> sql.Rows<Branches> { Branches.rows().read_only() }
 pub fn branches_to_edit(_: Admin) -> sql.Writable<Branches, sql.Everyone> { Branches.rows() }

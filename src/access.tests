@@ -35,6 +35,7 @@ const for_admins: List<Text> = [
   "POST /accounts/2/token",
   "DELETE /accounts/2/token",
   "POST /branches",
+  "PATCH /branches/1",
   "POST /banks",
   "POST /movements/1/void",
   "POST /movements/1/correct",

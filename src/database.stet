@@ -315,5 +315,12 @@ pub Migrations is db.Schema {
           where kind in ('issue', 'sorting') and status <> 'void'
         """,
     ),
+    db.step(
+      "add_transit_days",
+      """
+        alter table branch
+          add column transit_days bigint not null default 2 check (transit_days between 1 and 60)
+        """,
+    ),
   ]
 }

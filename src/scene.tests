@@ -54,6 +54,10 @@ pub fn add_branch(name: Str) -> Int {
   created(admin().post("/branches", json.object().put("name", name).finish()))
 }
 
+pub fn set_transit_days(branch_id: Int, days: Int, client: TestClient = admin()) -> Reply {
+  client.patch("/branches/{branch_id}", json.object().put("transit_days", days).finish())
+}
+
 pub const tens: Str = """
   \{"face_value": 10, "bundle_size": 100,
    "policy": \{"batch_size": 1000, "reserve_percent": 10, "assumed_life_days": 1000}}
