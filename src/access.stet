@@ -177,6 +177,11 @@ PrintOrders is tables.Shared { name = "print_order" }
 
 pub fn print_orders(_: Economist) -> sql.Writable<PrintOrders, sql.Everyone> { PrintOrders.rows() }
 
+pub type Deliveries {}
+Deliveries is tables.Shared { name = "delivery" }
+
+pub fn deliveries(_: Economist) -> sql.Writable<Deliveries, sql.Everyone> { Deliveries.rows() }
+
 pub type Supplies {}
 Supplies is tables.Shared { name = "supply" }
 

@@ -24,6 +24,8 @@ const for_economists: List<Text> = [
   "POST /print-orders",
   "GET /print-orders",
   "POST /print-orders/1/cancel",
+  "PUT /print-orders/1/deliveries",
+  "GET /print-orders/1/deliveries",
   "POST /printings",
   "GET /proposal",
   "GET /shortages",
@@ -49,6 +51,7 @@ fn status_of(client: TestClient, route: Str) -> Int {
   reply = match route.words().list() {
     ["GET", path] => client.get(path)
     ["POST", path] => client.post(path, `{}`)
+    ["PUT", path] => client.put(path, `{}`)
     ["PATCH", path] => client.patch(path, `{}`)
     ["DELETE", path] => client.delete(path)
     else => panic("that's not a route")
@@ -130,6 +133,8 @@ fn set_up_trade(_name: Str) -> Customer {
   staff = open_for_business()
   _ = created(scene.add_holiday(staff.eve, "2027-02-27", "2027-03-02", 20, denomination_id: 1))
   order_id = created(scene.place_order(staff.eve, 2027, batches: 1))
+  expect scene.set_schedule(staff.eve, order_id, [(1, -1, 300), (2, 5, 300)]).status() == 200
+  expect scene.set_transit_days(1, 3).status() == 200
   _ = created(scene.receive(staff.bo, created(scene.print_notes(staff.eve, order_id, 200))))
   _ = created(scene.ship(staff.bo, to_branch_id: 1, notes: 2))
   _ = created(scene.sort(staff.bo, created(scene.deposit(staff.bo, 4)), reusable: 2, worn: 2))

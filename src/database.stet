@@ -322,5 +322,16 @@ pub Migrations is db.Schema {
           add column transit_days bigint not null default 2 check (transit_days between 1 and 60)
         """,
     ),
+    db.step(
+      "create_delivery",
+      """
+        create table delivery (
+          order_id bigint not null references print_order,
+          to_branch_id bigint not null references branch,
+          due_day date not null,
+          notes bigint not null check (notes > 0),
+          primary key (order_id, due_day, to_branch_id))
+        """,
+    ),
   ]
 }

@@ -12,6 +12,7 @@ import ./access { Role }
 import ./accounts
 import ./counter
 import ./database
+import ./deliveries
 import ./denominations
 import ./directory
 import ./forecasts
@@ -53,6 +54,7 @@ fn add_routes(edit router: http.Router<access.Login>) {
   counter.add_routes(edit router)
   shipments.add_routes(edit router)
   print_orders.add_routes(edit router)
+  deliveries.add_routes(edit router)
   journal.add_routes(edit router)
   forecasts.add_routes(edit router)
   holidays.add_routes(edit router)

@@ -137,10 +137,24 @@ pub fn place_order(economist: TestClient, year: Int, batches: Int) -> Reply {
   economist.post("/print-orders", body.finish())
 }
 
-// The notes are sent to branch 2.
-pub fn print_notes(economist: TestClient, order_id: Int, notes: Int) -> Reply {
-  body = json.object().put("order_id", order_id).put("to_branch_id", 2).put("notes", notes)
-  economist.post("/printings", body.finish())
+pub fn print_notes(
+  economist: TestClient,
+  order_id: Int,
+  notes: Int,
+  to_branch_id: Int = 2,
+) -> Reply {
+  body = json.object().put("order_id", order_id).put("to_branch_id", to_branch_id)
+  economist.post("/printings", body.put("notes", notes).finish())
+}
+
+// Each delivery is its branch, how many days from today it's due, and its notes.
+pub fn set_schedule(economist: TestClient, order_id: Int, deliveries: [(Int, Int, Int)]) -> Reply {
+  items = deliveries.map(((branch_id, days, notes)) => {
+    item = json.object().put("to_branch_id", branch_id).put("due_day", days_ahead(days))
+    item.put("notes", notes).finish()
+  })
+
+  economist.put("/print-orders/{order_id}/deliveries", `{"items":[` + items.join(",") + "]}")
 }
 
 pub fn void(movement_id: Int) -> Reply { admin().post("/movements/{movement_id}/void", "") }
