@@ -5,15 +5,21 @@ import ./projection { Outlook }
 // What a vault has issued, and what its sortings have found reusable, over some days.
 pub data Turnover { issued: Size, reusable: Size, days: Int } where 1 <= days <= 365
 
-// `issued_by_all` is what every vault has issued. A vault meets the same share of a holiday's
-// demand as it has met of that.
-fn drain(turnover: Turnover, issued_by_all: Size, outlook: Outlook, days_ahead: Int) -> Int {
-  require 0 < turnover.issued <= issued_by_all
+// Returns the notes that a vault must have had in order to meet a day's demand. `issued_by_all` is
+// what every vault has issued. A vault meets the same share of a holiday as it has met of that.
+pub fn drain(turnover: Turnover, issued_by_all: Size, outlook: Outlook, days_ahead: Int) -> Int {
+  require turnover.issued <= issued_by_all
   require 1 <= days_ahead < outlook.uplifts.size
 
   claim every ready: Int {
-    (result > ready) == is_short_on(days_ahead, ready, turnover, issued_by_all, outlook)
+    if turnover.issued > 0 {
+      (result > ready) == is_short_on(days_ahead, ready, turnover, issued_by_all, outlook)
+    }
   }
+
+  claim if turnover.issued == 0 { result == 0 }
+
+  if turnover.issued == 0 { return 0 }
 
   // Notes that come back are unsorted at first, so they can only meet the next day's demand.
   paid_out = turnover.issued * days_ahead - turnover.reusable * (days_ahead - 1)
