@@ -29,6 +29,7 @@ const for_economists: List<Text> = [
   "POST /printings",
   "GET /proposal",
   "GET /shortages",
+  "GET /denominations/1/supply-plan",
 ]
 
 const for_admins: List<Text> = [

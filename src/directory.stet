@@ -47,6 +47,10 @@ fn change_branch(admin: Admin, edit tx: Tx, id: Int, patch: http.Patch<Travel>) 
   after
 }
 
+pub fn all_branches(edit tx: Tx) -> List<Branch> {
+  tx.all<Branch>("select id, name, transit_days from {access.branches()} order by id")
+}
+
 pub fn require_branch(edit tx: Tx, id: Int) {
   if tx.find<Branch>(access.branches(), id) is none {
     fail error.not_found("There's no such branch.")

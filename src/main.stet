@@ -23,6 +23,7 @@ import ./positions
 import ./print_orders
 import ./refusals
 import ./shipments
+import ./supply_plan
 
 // The books and the tokens only change in a transaction that has checked its caller's token.
 claim before ledger.save_books(_, _, _, _) inside db.change { access.confirm_token returned _ }
@@ -57,6 +58,7 @@ fn add_routes(edit router: http.Router<access.Login>) {
   deliveries.add_routes(edit router)
   journal.add_routes(edit router)
   forecasts.add_routes(edit router)
+  supply_plan.add_routes(edit router)
   holidays.add_routes(edit router)
   router.health("/healthz", () => true)
 }

@@ -13,6 +13,7 @@ import ./denominations
 import ./directory
 import ./ledger { Entry }
 import ./movement { Movement }
+import ./schedule { Order }
 import ./wire { Paging, Year }
 
 pub fn add_routes(edit router: http.Router<access.Login>) {
@@ -47,6 +48,14 @@ pub fn outstanding(edit tx: Tx, economist: Economist, denomination_id: Int, year
     select coalesce(sum(notes - printed), 0)::bigint from {orders(economist)} placed
     where denomination_id = {denomination_id} and year <= {year} and not is_canceled
     """))
+}
+
+// Returns the orders, of any year, that the printer still owes some notes of.
+pub fn unfinished(edit tx: Tx, economist: Economist, denomination_id: Int) -> List<Order> {
+  tx.all<Order>("""
+    select id, notes, is_canceled from {orders(economist)} placed
+    where denomination_id = {denomination_id} and printed < notes and not is_canceled
+    """)
 }
 
 fn list(economist: Economist, paging: Paging) -> Page<PrintOrder> {

@@ -1,0 +1,119 @@
+// What to ship between the vaults today. It reads one snapshot of the database, and saves nothing.
+import json { Json }
+import time { Date }
+import server/db { Tx }
+import server/http
+import server/verbs { Verbs }
+import ./access { Economist }
+import ./deliveries
+import ./denominations
+import ./directory
+import ./history
+import ./holidays
+import ./ledger
+import ./print_orders
+import ./projection
+import ./sharing { Shipment, VaultPlan }
+import ./shortage { Turnover }
+import ./stock { Awaited, Horizon, PlanDays, Stock }
+import ./wire
+
+pub fn add_routes(edit router: http.Router<access.Login>) {
+  router.query("GET /denominations/:id/supply-plan", show_plan)
+}
+
+data Asked is http.Query { days: PlanDays = 90 }
+
+data SupplyPlan is Json {
+  vaults: List<VaultPlan>,
+  shipments: List<Shipment>,
+  overdue: List<Awaited>,
+  unscheduled: Int,
+}
+
+fn show_plan(economist: Economist, edit tx: Tx, id: Int, asked: Asked) -> SupplyPlan {
+  today = wire.today()
+  bundle_size = denominations.find(edit tx, id).bundle_size
+  (scheduled, unscheduled) = unprinted(edit tx, economist, id)
+  awaited = in_transit(edit tx, economist, id) + scheduled
+
+  stocks = read_stocks(edit tx, economist, id, awaited, today, asked.days)
+  shared = sharing.plan(stocks, bundle_size, today)
+  SupplyPlan {
+    vaults: shared.vaults,
+    shipments: shared.shipments,
+    overdue: overdue(awaited, today),
+    unscheduled,
+  }
+}
+
+fn in_transit(edit tx: Tx, economist: Economist, denomination_id: Int) -> List<Awaited> {
+  tx.all<Awaited>("""
+    select branch.id as branch_id, day + transit_days::int as due_day, notes,
+      movement.id as movement_id, null::bigint as order_id
+    from {access.live_journal(economist)} join {access.branches()} on branch.id = branch_id
+    where denomination_id = {denomination_id} and status = 'pending'
+      and kind in ('shipment', 'printing')
+    """)
+}
+
+// Returns the outstanding deliveries, and how many more notes are on order.
+fn unprinted(edit tx: Tx, economist: Economist, denomination_id: Int) -> (List<Awaited>, Int) {
+  var scheduled = List<Awaited>(), unscheduled = 0
+  for order in print_orders.unfinished(edit tx, economist, denomination_id) {
+    schedule = deliveries.read(edit tx, economist, order)
+    unscheduled += schedule.unscheduled
+    for line in schedule.lines {
+      if line.outstanding == 0 { continue }
+      scheduled.push(Awaited {
+        branch_id: line.to_branch_id,
+        due_day: line.due_day,
+        notes: line.outstanding,
+        order_id: order.id,
+      })
+    }
+  }
+
+  (scheduled, unscheduled)
+}
+
+const no_trade = Turnover { issued: 0, reusable: 0, days: 1 }
+
+fn read_stocks(
+  edit tx: Tx,
+  economist: Economist,
+  id: Int,
+  awaited: [Awaited],
+  today: Date,
+  days: PlanDays,
+) -> List<Stock> {
+  books = ledger.read_books(edit tx, economist, id)
+  past = history.read(edit tx, economist, id, books.circulating, today)
+  seasons = holidays.seasons_of(edit tx, economist, id)
+  traders = history.turnovers(edit tx, economist, id, today)
+  horizon = Horizon {
+    today,
+    days,
+    outlook: projection.outlook(books.circulating, past, seasons, today),
+    issued_by_all: traders.sum(trader => Int(trader.turnover.issued)),
+  }
+
+  turnovers = Map.of(traders, trader => (trader.id, trader.turnover))
+  awaited_at = awaited.group_by(item => item.branch_id)
+  directory.all_branches(edit tx).map(branch => {
+    branch_id = branch.id.value
+    ready = books.vault(branch_id).ready
+    turnover = turnovers.get(branch_id) else no_trade
+    surpluses = stock.surpluses(ready, turnover, awaited_at.get(branch_id) else [], horizon)
+    Stock { branch_id, transit_days: branch.transit_days, surpluses }
+  })
+}
+
+fn overdue(awaited: [Awaited], today: Date) -> List<Awaited> {
+  // A movement has no order id here, so it comes before any delivery.
+  awaited
+    .filter(item => item.due_day < today)
+    .sorted_by(
+      item => (item.due_day, item.branch_id, item.order_id else 0, item.movement_id else 0)
+    )
+}
