@@ -103,6 +103,26 @@ test "of two schedules that are sent at once, one replaces the other" {
   })
 }
 
+test "a new schedule's reply has all or none of a printing or a void that's made meanwhile" {
+  set_time_limit(120s)
+  with_server(() => {
+    (eve, flo) = (schedule_an_order().eve, scene.add_economist("flo"))
+    mistake = created(print_notes(eve, 1, 4000, to_branch_id: 1))
+    (reply, _, voided) = simulate(
+      only: [],
+      () => tasks.all(
+        () => set_schedule(eve, 1, [(1, 1, 1500), (2, 2, 3000)]),
+        () => created(print_notes(flo, 1, 500, to_branch_id: 2)),
+        () => scene.void(mistake),
+      ),
+    )
+
+    expect voided.status() == 200
+    expect outstanding(reply) is [0, 1000] | [0, 500] | [1500, 3000] | [1500, 2500]
+    expect outstanding(eve.get(path)) == [1500, 2500]
+  })
+}
+
 test "a retry gets the first reply, and doesn't undo a later schedule" {
   set_time_limit(120s)
   with_server(() => {

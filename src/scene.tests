@@ -142,9 +142,10 @@ pub fn print_notes(
   order_id: Int,
   notes: Int,
   to_branch_id: Int = 2,
+  day: Str = first_day,
 ) -> Reply {
   body = json.object().put("order_id", order_id).put("to_branch_id", to_branch_id)
-  economist.post("/printings", body.put("notes", notes).finish())
+  economist.post("/printings", body.put("notes", notes).put("day", day).finish())
 }
 
 // Each delivery is its branch, how many days from today it's due, and its notes.

@@ -1,4 +1,5 @@
 import keys
+import tasks
 import server/scenarios { TestClient }
 import ./scene {
   created, days_ago, days_ahead, place_order, print_notes, set_schedule, with_server,
@@ -210,5 +211,43 @@ test "a plan covers 1 to 365 days, even on the last day of a year" {
     scenarios.move_clock(671 * 24h)
     expect days_ahead(0) == "2028-12-31"
     expect team.plan(days: 365).spares() == [1000, 4000, 4500, 1200]
+  })
+}
+
+test "what's overdue goes by day, branch, movements and then orders, at today's transit days" {
+  with_server(() => {
+    team = four_vaults()
+    for _ in 0..2 { _ = created(place_order(team.eve, 2027, batches: 1)) }
+    expect set_schedule(team.eve, 2, [(north, -1, 8), (east, -2, 1)]).status() == 200
+    expect set_schedule(team.eve, 1, [(north, -1, 4), (north, 0, 99)]).status() == 200
+    _ = created(scene.ship(team.at(west), south, 6, days_ago(3)))
+    _ = created(scene.ship(team.at(west), north, 2, days_ago(3)))
+    _ = created(print_notes(team.eve, 2, 3, north, days_ago(3)))
+    expect team.plan().overdue.map(item => item.notes) == [1, 2, 3, 4, 5, 6]
+
+    expect scene.set_transit_days(north, 3).status() == 200
+    expect team.plan().overdue.map(item => item.notes) == [1, 4, 5, 6]
+  })
+}
+
+// The printings and the deliveries are all overdue, so one reply shows where every note is.
+test "a plan counts each of an order's notes once, while they're being printed and voided" {
+  set_time_limit(120s)
+  with_server(() => {
+    (team, flo) = (four_empty_vaults(), scene.add_economist("flo"))
+    id = created(place_order(flo, 2027, batches: 5))
+    expect set_schedule(flo, id, [(north, -2, 1000), (south, -1, 2000)]).status() == 200
+    to_west = created(print_notes(flo, id, 2600, west, days_ago(9)))
+    _ = simulate(
+      only: [],
+      () => tasks.all(
+        () => created(print_notes(flo, id, 500, south, days_ago(9))),
+        () => { expect scene.void(to_west).status() == 200 },
+        () => for _ in 0..3 {
+          plan = team.plan()
+          expect plan.overdue.sum(item => Int(item.notes)) + plan.unscheduled == 5000
+        },
+      ),
+    )
   })
 }
