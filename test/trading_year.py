@@ -3,64 +3,21 @@
 
 The reports are compared with a plain model of what README.md says, in exact fractions.
 """
-import json
-import os
 import random
-import subprocess
-import time
-import urllib.error
-import urllib.request
 from concurrent.futures import ThreadPoolExecutor
-from datetime import date, datetime, timedelta, timezone
+from datetime import date, timedelta
 from fractions import Fraction
 from math import ceil
 
-ADMIN = "an admin token for this script"
-PORTS = [int(os.environ["PORT"]), int(os.environ["PORT"]) + 1]
+from service import ADMIN, MAX_NOTES, add_branch, call, expect_equal, post, running, utc_today
+
 BRANCHES, IN_CIRCULATION, IN_EACH_VAULT, BUNDLE, BATCH = 4, 5_000_000, 900_000, 100, 250_000
-MAX_NOTES = 10**12
-
-
-def call(token, path, body=None):
-    request = urllib.request.Request(
-        f"http://127.0.0.1:{random.choice(PORTS)}{path}",
-        data=None if body is None else json.dumps(body, default=str).encode(),
-        headers={"Authorization": f"Bearer {token}", "Content-Type": "application/json"},
-    )
-    try:
-        with urllib.request.urlopen(request, timeout=60) as reply:
-            return json.load(reply)
-    except urllib.error.HTTPError as refusal:
-        raise AssertionError(f"{path} {body}: {refusal.code} {refusal.read()}") from None
-
-
-def post(token, path, **body):
-    return call(token, path, body)["id"]
-
-
-def expect_equal(found, wanted):
-    assert found == wanted, f"found {found}, wanted {wanted}"
-
-
-def wait_until_up(port):
-    for _ in range(600):
-        try:
-            return urllib.request.urlopen(f"http://127.0.0.1:{port}/healthz", timeout=5).close()
-        except OSError:
-            time.sleep(0.1)
-    raise AssertionError("the server didn't start")
-
-
-def utc_today():
-    return datetime.now(timezone.utc).date()
 
 
 def trade(number, days):
     """Opens a branch, and returns its id and its (day, issued, reusable, worn) for each day."""
     rng = random.Random(number)
-    branch = post(ADMIN, "/branches", name=f"Branch {number}")
-    account = post(ADMIN, "/accounts", name=f"Cashier {number}", role="cashier", branch_id=branch)
-    cashier = call(ADMIN, f"/accounts/{account}/token", {})["token"]
+    branch, cashier = add_branch(number)
     post(ADMIN, "/openings", denomination_id=1, branch_id=branch, notes=IN_EACH_VAULT, day=days[0])
 
     log = []
@@ -179,21 +136,6 @@ def check_the_largest_figures():
     expect_equal(len(call(ADMIN, "/shortages")["items"]), BRANCHES)
 
 
-servers = [
-    subprocess.Popen(
-        [os.environ["PROGRAM"]],
-        env={**os.environ, "PORT": str(port), "ADMIN_TOKEN": ADMIN},
-        stderr=open(f"{port}.log", "w"),
-    )
-    for port in PORTS
-]
-try:
-    for port in PORTS:
-        wait_until_up(port)
+with running():
     check_a_year()
     check_the_largest_figures()
-finally:
-    for server in servers:
-        server.terminate()
-    for server in servers:
-        server.wait()
