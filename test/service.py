@@ -14,15 +14,16 @@ PORTS = [int(os.environ["PORT"]), int(os.environ["PORT"]) + 1]
 MAX_NOTES = 10**12
 
 
-def call(token, path, body=None):
+def call(token, path, body=None, method=None):
     request = urllib.request.Request(
         f"http://127.0.0.1:{random.choice(PORTS)}{path}",
         data=None if body is None else json.dumps(body, default=str).encode(),
         headers={"Authorization": f"Bearer {token}", "Content-Type": "application/json"},
+        method=method,
     )
     try:
         with urllib.request.urlopen(request, timeout=60) as reply:
-            return json.load(reply)
+            return None if reply.status == 204 else json.load(reply)
     except urllib.error.HTTPError as refusal:
         raise AssertionError(f"{path} {body}: {refusal.code} {refusal.read()}") from None
 
