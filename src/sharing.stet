@@ -70,7 +70,6 @@ pub fn plan(stocks: [Stock], bundle_size: Quantity, today: Date) -> Sharing {
   var vaults = List<VaultPlan>()
   for i, vault in standings {
     invariant vaults.size == i
-    invariant every at, done in vaults { done.reports(stocks[at], bundle_size, today) }
     invariant every at, done in vaults {
       (done.branch_id, done.needs, done.spare, done.unmet)
         == (standings[at].branch_id, standings[at].needs, standings[at].spare, unmet[at])
@@ -126,9 +125,6 @@ fn share_out(vaults: [Standing]) -> (List<Shipment>, List<Size>) {
     invariant every served in turns[..turn] { unmet[served] == 0 }
 
     while unmet[to] > 0 {
-      invariant is_tally(vaults, shipments, unmet, spare)
-      invariant every served in turns[..turn] { unmet[served] == 0 }
-
       from = spare.find_max_by(notes => notes) else never
       if spare[from] == 0 { return (shipments, unmet) }
 

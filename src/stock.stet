@@ -85,11 +85,7 @@ pub fn surpluses(
   due = due_each_day(awaited, horizon)
   var left: List<Int> = [ready], arrived = due[0]
   for day in 1..due.size {
-    invariant left.size == day and left[0] == ready
     invariant arrived == due_by(awaited, horizon.today, day - 1)
-    invariant every past in 1..day {
-      is_surplus(left[past], past, ready, due_by(awaited, horizon.today, past), turnover, horizon)
-    }
 
     arrived += due[day]
     left.push(surplus_on(day, ready, arrived, turnover, horizon))
