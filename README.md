@@ -1,6 +1,6 @@
 # Banknote wear and replacement
 
-An HTTP service on Postgres that follows banknotes out to banks and back to the shredder. From what cashiers record, it derives what's circulating, estimates how long each denomination lasts, proposes next year's print order, and shows which vaults would run short first.
+An HTTP service on Postgres that follows banknotes out to banks and back to the shredder. From what cashiers record, it derives what's circulating, estimates how long each denomination lasts, proposes next year's print order, shows which vaults would run short first, and plans what to ship to them.
 
 ## Running it
 
@@ -31,6 +31,7 @@ Once it's ready, set up a branch and a denomination, issue some notes, and read 
     admin /denominations/1/position
     admin /proposal
     admin /shortages
+    admin /denominations/1/supply-plan
 
 ## Routes
 
@@ -51,12 +52,16 @@ Bodies are JSON, and `?` marks an optional field. An admin may also do whatever 
 | | `GET /holidays`, `DELETE /holidays/:id` | |
 | | `POST /print-orders` | `denomination_id`, `year`, `batches` |
 | | `GET /print-orders`, `POST /print-orders/:id/cancel` | |
+| | `PUT /print-orders/:id/deliveries` | `items`, which are 0 to 500 of `to_branch_id`, `due_day` and `notes`. They replace the order's whole schedule, so include those that are already printed |
+| | `GET /print-orders/:id/deliveries` | The schedule, by day and then branch, with each delivery's `outstanding` notes |
 | | `POST /printings` | `order_id`, `to_branch_id`, `notes`, `day?` |
 | | `GET /denominations/:id/position` | Where all its notes are |
 | | `GET /denominations/:id/life` | How long they last |
 | | `GET /proposal` | Next year's order for each denomination, with its working |
 | | `GET /shortages` | The vaults that would run short by the end of next year, soonest first |
+| | `GET /denominations/:id/supply-plan` | What to ship today, for `days` from tomorrow, which is 1 to 365 and defaults to 90 |
 | Admin | `POST /branches`, `POST /banks` | `name` |
+| | `PATCH /branches/:id` | `transit_days`, how long notes take to reach it. That's 1 to 60, and starts at 2 |
 | | `POST /accounts` | `name`, `role` (`cashier`, `economist` or `admin`), and a cashier's `branch_id` |
 | | `GET /accounts`, `POST` or `DELETE /accounts/:id/token` | Account 1's token is `ADMIN_TOKEN`, so only that setting can change it |
 | | `POST /movements/:id/void` | Undoes a mistake |
@@ -73,6 +78,21 @@ Bodies are JSON, and `?` marks an optional field. An admin may also do whatever 
 - **Circulation** is projected for each day through 31 December of next year. It starts from the latest day that wasn't a holiday, or from today's circulation without its holiday's uplift if that's more, or if every day on record was a holiday. It grows in a straight line at the policy's rate, and rises by each holiday's uplift while that lasts.
 - **The order** is the peak, plus the reserve, plus the notes that will wear out by the end of next year, less those that are circulating, ready, in transit or already on order. It's rounded up to whole batches.
 - **A vault runs short** on the first day that its ready notes can't meet demand, if nothing reaches it. It goes on issuing notes, and sorting out reusable ones, at its rates of the last year, and meets a share of each holiday in proportion to what it has issued. A new vault's rates run from its first issue or sorting. An older one's are spread over all 365 days, however quiet, so a vault that reopens is warned of late.
+
+## How it plans supply
+
+Shipments and printings in transit are due their branch's `transit_days`, as now set, after their day. An order's printings to a branch fill that branch's deliveries, earliest first, and what remains is outstanding. If that's more than the order has unprinted, the excess comes off the end of the schedule.
+
+A plan records nothing. In it, a vault is short just as above, except that notes in transit and outstanding deliveries also meet demand from their due day on. It has:
+
+- **`vaults`,** with these for every branch. A date is left out if there's none.
+  - `short_on` is its first short day.
+  - `needs` is the fewest notes, in whole bundles, that if shipped today would keep it from being short from their due day on.
+  - `spare` is the most of its ready notes, in whole bundles, that it could ship today and not be short on any of the plan's days.
+  - `unmet` is its needs, less what the plan ships it, and `still_short_on` is its first short day even with those shipments.
+- **`shipments`,** to send today. The vaults that are short soonest are served first, each from the vault with the most spare left, and then the next. Ties go to the lower branch id.
+- **`overdue`,** what was due before today and is still awaited, with its `movement_id` or a delivery's `order_id`. No vault counts on it.
+- **`unscheduled`,** the unprinted notes of uncanceled orders, of any year, that no delivery has outstanding. No vault counts on those either.
 
 NOTES.md has the finer rules, and any open question.
 
@@ -99,6 +119,17 @@ The forecasts, given the books, the last year's history, the holidays, the open 
 - A vault runs short on the first day, from tomorrow, that its ready notes can't meet the demand described above. Each denomination's list has every such vault and no other, and the sort puts the soonest first. Gathering them into one report is only tested.
 - A denomination's shortages ask for only its own books, history, holidays and rates, and are projected with the holidays that came back. What those queries return is only tested.
 
+An order's schedule, given its deliveries in order and its printings to each branch:
+
+- Each delivery's outstanding notes follow the rule above. An uncanceled order's notes are exactly its printed, outstanding and unscheduled ones, and a canceled order has none outstanding or unscheduled. Adding up the orders for a plan is only tested.
+
+A supply plan, given each vault's ready notes, rates, transit days and awaited notes. Finding those for each vault is only tested.
+
+- A vault is short by the shortages' own rule, with the notes that are due from today through that day added. Overdue ones don't count.
+- `short_on`, `needs`, `spare`, `unmet` and `still_short_on` are as described above.
+- A vault's shipments come to no more than its ready notes, and leave it short on none of the plan's days.
+- No vault is shipped more than it needs, and either every need is met or every spare note is shipped. Who is served first and by whom, and that each shipment is in whole bundles, are only tested.
+
 Cashiers:
 
 - A cashier only records their own branch's movements, and all that those can do to another vault is to send it notes. Finding the cashier's branch, and that what they sort or receive belongs to it, is only tested.
@@ -119,5 +150,7 @@ Tokens:
 
 - The other refusals, such as for a miscount, a date, or a printing beyond its order, and the queries behind the reports. Random movements, late entries, voids and corrections are compared with a plain journal, and random vaults' shortages with a plain model. test/trading_year.py runs a year of trading through two real servers, and compares the reports with a plain model.
 - That after a correction every report is what the true count would have given, that a refused one changes nothing, and that nobody sees one half made.
+- That a plan's shipments are all accepted, that the same request then proposes no more, that `short_on` agrees with `/shortages` when nothing is awaited, and the `overdue` list. test/supply_plans.py checks those on random books, and compares each whole plan with a plain model.
+- That a plan or a schedule counts no note twice while printings and voids are being recorded.
 - Roles, retries, and cashiers and admins working at once. Thousands of generated requests look for one that gets a 500.
 - Which rows a cashier sees. One test runs every route twice, with another branch having issued different amounts, and the cashier's replies have to be the same.
