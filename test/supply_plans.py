@@ -5,6 +5,7 @@ The model follows the rules' words in exact fractions, and tries one more bundle
 """
 import random
 import time
+from concurrent.futures import ThreadPoolExecutor
 from dataclasses import dataclass
 from datetime import timedelta
 from fractions import Fraction
@@ -222,6 +223,31 @@ def check_a_world(world):
     return len(plan["shipments"])
 
 
+def check_a_busy_order(cashiers):
+    """Its printings and deliveries are all overdue, so one plan shows where every note is."""
+    north, south, west, *_ = cashiers
+    busy = post(ADMIN, "/denominations", face_value=500, bundle_size=1, policy=POLICY)
+    order = post(ADMIN, "/print-orders", denomination_id=busy, year=2000, batches=5)
+
+    def print_and_void(branch):
+        sent = dict(order_id=order, to_branch_id=branch, notes=2500, day=on(-99))
+        post(ADMIN, f"/movements/{post(ADMIN, '/printings', **sent)}/void")
+
+    def schedule(branch):
+        item = dict(to_branch_id=branch, due_day=on(-1), notes=3000)
+        reply = call(ADMIN, f"/print-orders/{order}/deliveries", {"items": [item]}, "PUT")
+        assert reply["items"] in [[dict(item, outstanding=left)] for left in [0, 500, 2500, 3000]]
+
+    def count_notes(days):
+        plan = call(ADMIN, f"/denominations/{busy}/supply-plan?days={days}")
+        expect_equal(sum(item["notes"] for item in plan["overdue"]) + plan["unscheduled"], 5000)
+
+    jobs = [(print_and_void, south), (print_and_void, west), (schedule, north), (schedule, south)]
+    jobs += [(count_notes, 1), (count_notes, 365)]
+    with ThreadPoolExecutor(len(jobs)) as pool:
+        list(pool.map(lambda job, given: [job(given) for _ in range(150)], *zip(*jobs)))
+
+
 def check_the_largest_figures(cashiers):
     """One vault issues half of all the notes in a day, and another holds the rest."""
     (needy, cashier), (rich, _), *_ = cashiers.items()
@@ -253,4 +279,5 @@ with running():
     cashiers = dict(add_branch(number) for number in range(5))
     shipped = sum(check_a_world(World(seed, cashiers)) for seed in range(1, 61))
     assert shipped >= 30, "the random books are too easy to plan for"
+    check_a_busy_order(cashiers)
     check_the_largest_figures(cashiers)
