@@ -1,7 +1,7 @@
 # Notes
 
 ## Open questions
-None.
+- Should a cashier be able to void a shipment that another branch sent them? `GET /movements` shows it to them, so the ticket "Let cashiers void their own slips" would allow that. But it would make notes ready in the sender's vault, with nobody there having seen them come back, which rule 6 forbids. So it gets 403, and is left to the sender's cashiers or an admin.
 
 ## Rules that must always hold
 1. For each denomination, the notes printed equal those in vaults, in transit, in circulation and destroyed, exactly.
@@ -16,6 +16,8 @@ None.
 10. A supply plan ships only ready notes, and never leaves a sender short on a day that it covers. If its shipments are recorded today, all are accepted, and the same request then proposes no more.
 11. An uncanceled order's notes are exactly its printed, outstanding and unscheduled ones, even while printings or voids are being recorded.
 12. With nothing in transit or scheduled, a plan's `short_on` agrees with `/shortages` for the days that it covers.
+13. After a cashier's void, every figure is what an admin's void of that movement would have left, and the journal shows who recorded it and who voided it.
+14. A refused void changes nothing, and a movement is voided only once, however many people try at the same time.
 
 ## Other rules
 
@@ -32,7 +34,10 @@ None.
 - Branches' names, banks' names and face values are each unique. A face value and a bundle size can't be changed.
 
 ### Cashiers
-- A cashier learns whether a movement fits with circulation, since rule 3 has to refuse one that doesn't. Deposits have no cap, so they could close in on the total with ever smaller ones, to within 1% in about a thousand requests, but only by having one recorded under their name. Gaps in the ids also show how many movements were recorded elsewhere.
+- A cashier may void a movement that any cashier of their branch recorded today in UTC, whatever its `day`, or a deposit there that's now unsorted, however old. Voiding their branch's shipment takes back its notes from those on their way to the other.
+- A cashier's void gets 404 if they aren't shown the movement, then 403 for an opening or a printing, `already_void`, `too_late`, and whatever would refuse an admin's. A shipment from another branch gets its 403 only if none of those applies.
+- Where an admin's void would be refused over circulation, today's or an earlier day's, a cashier's gets `impossible_circulation` and no figure.
+- A cashier learns whether a movement or a void fits with circulation, since rule 3 has to refuse one that doesn't. Deposits have no cap, so by trying about 40 and voiding those that fit, they could find the exact total and leave the figures as they were. Each that fit would stay in the journal under their name. Gaps in the ids also show how many movements were recorded elsewhere.
 
 ### Forecasts
 - Next year is the next calendar year, in UTC.
