@@ -128,6 +128,23 @@ pub Viewer is verbs.Caller<Login> {
   }
 }
 
+// An admin, or a cashier, who has a branch.
+pub check Voider { pub readonly id: Int, pub readonly branch_id: Int? }
+
+pub Voider is verbs.Caller<Login> {
+  checks = ["admin or cashier"]
+  fn admit(take by: SignedIn<Login>, _given: (), edit tx: Tx) -> Voider {
+    confirm_token(by, edit tx)
+    if by.role == Int(Role.admin) { return Voider { id: by.id.account_id, branch_id: none } }
+
+    branch_id =
+      branch_of(by, edit tx) else fail error.forbidden("Only an admin or a cashier may do that.")
+    Voider { id: by.id.account_id, branch_id }
+  }
+}
+
+pub fn Voider.as_viewer(self) -> Viewer { Viewer { branch_id: @branch_id } }
+
 // ## Tables
 
 pub type Accounts {}

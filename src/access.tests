@@ -40,9 +40,10 @@ const for_admins: List<Text> = [
   "POST /branches",
   "PATCH /branches/1",
   "POST /banks",
-  "POST /movements/1/void",
   "POST /movements/1/correct",
 ]
+
+const for_admins_and_cashiers: List<Text> = ["POST /movements/1/void"]
 
 const for_everyone: List<Text> = [
   "GET /branches", "GET /banks", "GET /denominations", "GET /vaults", "GET /movements",
@@ -65,9 +66,16 @@ test "each route refuses strangers, and the roles that it isn't for" {
   with_server(() => {
     staff = open_for_business()
     for route in for_economists + for_admins { expect status_of(staff.ann, route) == 403 }
-    for route in for_cashiers + for_admins { expect status_of(staff.eve, route) == 403 }
+    for route in for_cashiers + for_admins + for_admins_and_cashiers {
+      expect status_of(staff.eve, route) == 403
+    }
+
     for route in for_cashiers { expect status_of(scene.admin(), route) == 403 }
-    for route in for_cashiers + for_economists + for_admins + for_everyone {
+    for route in for_cashiers
+        + for_economists
+        + for_admins
+        + for_admins_and_cashiers
+        + for_everyone {
       expect status_of(anonymous(), route) == 401
     }
   })
@@ -79,16 +87,13 @@ test "no write goes through once its token has been revoked or replaced" {
   with_server(() => {
     _ = open_for_business()
     var account_id = 4
-    for route in for_cashiers + for_economists + for_admins {
+    by_cashiers = for_cashiers + for_admins_and_cashiers
+    for i, route in by_cashiers + for_economists + for_admins + for_admins_and_cashiers {
       [verb, path] = route.words().list() else panic("that's not a route")
       if verb == "GET" { continue }
 
       account_id += 1
-      leaver = if for_cashiers.has(route) {
-        scene.add_cashier("cy", 1)
-      } else {
-        scene.add_admin("al")
-      }
+      leaver = if i < by_cashiers.size { scene.add_cashier("cy", 1) } else { scene.add_admin("al") }
 
       (held, _) = tasks.all(
         () => leaver.with_slow_body(2s).call(verb, path, `{}`),
@@ -114,7 +119,7 @@ fn set_up_branch(name: Str) -> Customer {
       (cashier, "GET /* except /branches /banks /denominations /vaults /movements /healthz"),
       (
         cashier,
-        "POST PUT PATCH DELETE /* except /issues /deposits /sortings /destructions /shipments /arrivals",
+        "POST PUT PATCH DELETE /* except /issues /deposits /sortings /destructions /shipments /arrivals /movements/:id/void",
       ),
     ],
   }

@@ -3,7 +3,7 @@ import json { Json }
 import server/db { Page, Tx }
 import server/http { Created }
 import server/verbs { Verbs }
-import ./access { Admin, Viewer }
+import ./access { Admin, Viewer, Voider }
 import ./books { Quantity }
 import ./ledger { Entry, Status }
 import ./movement { Kind }
@@ -36,7 +36,7 @@ fn list(viewer: Viewer, filter: Filter, paging: Paging) -> Page<Entry> {
   db.page<Entry>(rows, "id desc", paging.page())
 }
 
-fn void_movement(admin: Admin, edit tx: Tx, id: Int) -> Entry { ledger.void(edit tx, admin, id) }
+fn void_movement(voider: Voider, edit tx: Tx, id: Int) -> Entry { ledger.void(edit tx, voider, id) }
 
 data Correction is Json { notes: Quantity }
 

@@ -1,8 +1,9 @@
+import json
 import keys
 import tasks
-import server/scenarios { Reply, TestClient }
-import ./books
-import ./scene { correct, created, days_ago, open_for_business, void, with_server }
+import server/scenarios { Reply, TestClient, wait }
+import ./books { Vault }
+import ./scene { Staff, correct, created, days_ago, open_for_business, void, with_server }
 
 with scenarios
 with Keys, keys.KeyChecks = scene.secrets()
@@ -65,7 +66,6 @@ test "a movement that others depend on can't be voided" {
     issue_id = created(scene.issue(bo, bundles: 1))
     expect void(deposit_id).contains("settled")
     expect void(sorting_id).contains("too_few_notes")
-    expect bo.post("/movements/{issue_id}/void", "").status() == 403
 
     for id in [issue_id, sorting_id, spare_id] { expect void(id).status() == 200 }
     expect scene.sort(bo, spare_id, reusable: 100, worn: 0).status() == 409
@@ -225,5 +225,178 @@ test "a retry doesn't correct twice, even if a reply is lost" {
     journal = eve.get("/movements")
     expect journal.int_at("items.size") == 3
     expect (journal.int_at("items.0.recorded_by"), journal.int_at("items.2.voided_by")) == (5, 5)
+  })
+}
+
+// ## Cashiers' voids
+
+// Ten days ago, circulation opened at 1,000,000, North at 10,000 and South at 5,000.
+fn open_both_branches() -> Staff {
+  staff = scene.start_empty_books()
+  _ = created(scene.add_opening(staff.eve, 1_000_000, days_ago(10)))
+  _ = created(scene.add_opening(staff.eve, 10_000, days_ago(10), branch_id: 1))
+  _ = created(scene.add_opening(staff.eve, 5000, days_ago(10), branch_id: 2))
+  staff
+}
+
+fn vault_of(cashier: TestClient) -> Vault {
+  json.decode<Vault>(cashier.get("/vaults").json_at("items.0.notes"))
+}
+
+fn circulating() -> Int { figures(scene.admin())[1] }
+
+// Expects a void to get that status and code, and to change nothing. Returns its message.
+fn refused(id: Int, client: TestClient, status: Int, code: Str? = none) -> Text {
+  before = all_records(scene.admin())
+  reply = void(id, client)
+  expect reply.status() == status
+  if code is some(wanted) { expect reply.text_at("code") == wanted }
+  expect all_records(scene.admin()) == before
+  reply.text_at("error")
+}
+
+test "a cashier voids a colleague's issue, and a retry gets the same reply" {
+  with_server(() => {
+    ann = open_both_branches().ann
+    al = scene.add_cashier("al", 1).with_header("idempotency-key", "k")
+    id = created(scene.issue(ann, bundles: 50))
+    voided = void(id, al)
+    expect voided.status() == 200 and voided.text_at("status") == "void"
+    expect (voided.int_at("recorded_by"), voided.int_at("voided_by")) == (3, 5)
+    expect ann.get("/movements").json_at("items.0") == voided.body
+    expect vault_of(ann) == Vault { ready: 10_000 } and circulating() == 1_000_000
+
+    retried = void(id, al)
+    expect retried.status() == 200 and retried.body == voided.body
+    _ = refused(id, ann, 409, "already_void")
+  })
+}
+
+test "a cashier voids a sorting before its deposit" {
+  with_server(() => {
+    ann = open_both_branches().ann
+    deposit_id = created(scene.deposit(ann, 3000))
+    sorting_id = created(scene.sort(ann, deposit_id, reusable: 2000, worn: 1000))
+    _ = refused(deposit_id, ann, 409, "settled")
+    expect void(sorting_id, ann).status() == 200
+    expect vault_of(ann) == Vault { ready: 10_000, unsorted: 3000 }
+    expect void(deposit_id, ann).status() == 200
+    expect circulating() == 1_000_000
+  })
+}
+
+test "a cashier is told which of their vault's notes stand in a void's way" {
+  with_server(() => {
+    ann = open_both_branches().ann
+    sorting_id = created(scene.sort(ann, created(scene.deposit(ann, 3000)), 2000, worn: 1000))
+    destruction_id = created(scene.destroy(ann, 1000))
+    issue_id = created(scene.issue(ann, bundles: 115))
+    expect refused(sorting_id, ann, 409, "too_few_notes").contains("only 500 notes ready")
+    expect void(issue_id, ann).status() == 200
+    expect refused(sorting_id, ann, 409, "too_few_notes").contains("only 0 worn notes")
+    for id in [destruction_id, sorting_id] { expect void(id, ann).status() == 200 }
+  })
+}
+
+test "the receiver voids an arrival, and then the sender its shipment" {
+  with_server(() => {
+    Staff { eve, ann, bo } = open_both_branches()
+    shipment_id = created(scene.ship(ann, to_branch_id: 2, notes: 1500))
+    arrival_id = created(scene.receive(bo, shipment_id))
+    _ = refused(shipment_id, ann, 409, "settled")
+    _ = refused(arrival_id, ann, 404)
+    expect void(arrival_id, bo).status() == 200
+    expect vault_of(bo) == Vault { ready: 5000, in_transit: 1500 }
+    expect void(shipment_id, ann).status() == 200
+    expect vault_of(ann) == Vault { ready: 10_000 }
+    expect eve.get("/denominations/1/position").int_at("in_transit") == 0
+  })
+}
+
+test "a shipment's receiver can't put its notes back in the sender's vault" {
+  with_server(() => {
+    Staff { ann, bo, .. } = open_both_branches()
+    id = created(scene.ship(ann, to_branch_id: 2, notes: 1500))
+    expect refused(id, bo, 403).contains("the branch that sent it")
+
+    // Every other refusal comes before that one.
+    arrival_id = created(scene.receive(bo, id))
+    _ = refused(id, bo, 409, "settled")
+    expect void(arrival_id, bo).status() == 200
+    wait(24h)
+    _ = refused(id, bo, 409, "too_late")
+    expect void(id).status() == 200
+    _ = refused(id, bo, 409, "already_void")
+  })
+}
+
+test "of yesterday's movements, a cashier can only void an unsorted deposit" {
+  with_server(() => {
+    ann = open_both_branches().ann
+    issue_id = created(scene.issue(ann, bundles: 10))
+    (short_id, sorted_id) = (created(scene.deposit(ann, 3000)), created(scene.deposit(ann, 400)))
+    sorting_id = created(scene.sort(ann, sorted_id, reusable: 400, worn: 0))
+
+    wait(24h)
+    for id in [issue_id, sorted_id, sorting_id] {
+      expect refused(id, ann, 409, "too_late").contains("an admin can void it")
+    }
+
+    expect void(short_id, ann).status() == 200
+    _ = created(scene.deposit(ann, 2990, days_ago(0)))
+    expect void(issue_id).status() == 200
+    _ = refused(issue_id, ann, 409, "already_void")
+    expect vault_of(ann) == Vault { ready: 10_400, unsorted: 2990 } and circulating() == 996_610
+  })
+}
+
+test "a cashier's time runs from when a movement was recorded, whatever its day" {
+  with_server(() => {
+    ann = open_both_branches().ann
+    deposit_id = created(scene.deposit(ann, 3000))
+
+    wait(24h)
+    issue_id = created(scene.issue(ann, bundles: 5, day: days_ago(5)))
+    sorting_id = created(scene.sort(ann, deposit_id, 2000, worn: 1000, day: days_ago(0)))
+    for id in [issue_id, sorting_id, deposit_id] { expect void(id, ann).status() == 200 }
+    expect vault_of(ann) == Vault { ready: 10_000 } and circulating() == 1_000_000
+  })
+}
+
+test "a cashier can't void what they aren't shown, an opening or a printing" {
+  with_server(() => {
+    Staff { eve, ann, bo } = open_both_branches()
+    issue_id = created(scene.issue(bo, bundles: 5))
+    order_id = created(scene.place_order(eve, 2027, batches: 1))
+    printing_id = created(scene.print_notes(eve, order_id, 1000, to_branch_id: 1))
+    expect correct(2, 9000, ann).status() == 403
+    _ = refused(issue_id, eve, 403)
+
+    // Those refusals come before `too_late` and `already_void`.
+    if each(false, true) { wait(24h) }
+    if each(false, true) {
+      for id in [issue_id, printing_id, 1, 2] { expect void(id).status() == 200 }
+    }
+
+    for id in [2, printing_id] { _ = refused(id, ann, 403) }
+    for id in [issue_id, 1, 99] {
+      _ = refused(id, ann, 404)
+      expect void(id, ann).body == void(99).body
+    }
+  })
+}
+
+test "a cashier's void is refused over circulation with no figure, whichever day's it is" {
+  with_server(() => {
+    Staff { ann, bo, .. } = open_both_branches()
+    id = created(scene.issue(ann, bundles: 5, day: days_ago(5)))
+    _ = created(scene.deposit(bo, 1_000_077, days_ago(4)))
+    told = "That doesn't fit with the notes that have been in circulation since that day."
+    expect refused(id, scene.admin(), 409, "too_few_notes").contains("Only 423 notes")
+    expect refused(id, ann, 409, "impossible_circulation") == told
+
+    _ = created(scene.issue(bo, bundles: 5))
+    expect refused(id, scene.admin(), 409, "impossible_history").contains("leave -77 notes")
+    expect refused(id, ann, 409, "impossible_circulation") == told
   })
 }

@@ -5,10 +5,11 @@ import sql { Row }
 import time { Date }
 import server/db { Tx }
 import server/row
-import ./access { Admin, Cashier, Economist }
+import ./access { Admin, Cashier, Economist, Voider }
 import ./books { Books, Count, Quantity, Vault }
 import ./movement { Kind, Movement }
 import ./refusals { Extremes, Lows, Refusal, Since }
+import ./wire
 
 // A printing or a shipment is pending until it arrives, and a deposit until it's sorted.
 pub type Status = pending | done | void
@@ -201,26 +202,53 @@ fn add_entry(edit tx: Tx, account_id: Int, movement: Movement) -> Entry {
     """))
 }
 
-// Call this after `lock_books`, since the status may change while that waits.
-fn live_status(edit tx: Tx, id: Int) -> Status {
-  status = read_entry(edit tx, id).status
-  if status == :void {
-    fail error.conflict("It's already void.", code: "already_void")
-  }
+// Why a void is refused, whatever the books hold.
+type Obstacle = admins_only | already_void | too_late | settled | not_the_sender
 
-  status
+fn Obstacle.error(self) -> error.Error {
+  match self {
+    :admins_only => error.forbidden("Only an admin can void an opening or a printing.")
+    :already_void => error.conflict("It's already void.", code: "already_void")
+    :too_late => error.conflict(
+      "It was recorded before today, so only an admin can void it.",
+      code: "too_late",
+    )
+    :settled => error.conflict("Void its sorting or its arrival first.", code: "settled")
+    :not_the_sender => error.forbidden("Only the branch that sent it, or an admin, can void it.")
+  }
+}
+
+// `cashier_at` is the branch of the cashier who asks, or none for an admin.
+fn Entry.obstacle_to_void(self, cashier_at: Int?, today: Date) -> Obstacle? {
+  (kind, is_cashier) = (@movement.kind, cashier_at is not none)
+  if is_cashier and kind is :opening | :printing { return :admins_only }
+  if @status == :void { return :already_void }
+
+  is_unsorted = kind == :deposit and @status == :pending
+  if is_cashier and time.date(@recorded_at) < today and not is_unsorted { return :too_late }
+  if @status != first_status(kind) { return :settled }
+
+  // A shipment's receiver is shown it too, but voiding it makes notes ready in the sender's vault.
+  if is_cashier and @movement.own_branch() != cashier_at { return :not_the_sender }
+  none
 }
 
 // Undoes a movement that was recorded by mistake. It stays in the journal, but counts for nothing.
-pub fn void(edit tx: Tx, admin: Admin, id: Int) -> Entry {
-  movement = read_entry(edit tx, id).movement
-  before = lock_books(edit tx, movement.denomination_id)
-  if live_status(edit tx, id) != first_status(movement.kind) {
-    fail error.conflict("Void its sorting or its arrival first.", code: "settled")
+pub fn void(edit tx: Tx, voider: Voider, id: Int) -> Entry {
+  shown = error.found(tx.find<Entry>(access.visible_journal(voider.as_viewer()), id))
+  before = lock_books(edit tx, shown.movement.denomination_id)
+  entry = read_entry(edit tx, id)  // Its status may have changed during the wait for the lock.
+  if entry.obstacle_to_void(voider.branch_id, wire.today()) is some(obstacle) {
+    fail obstacle.error()
   }
 
+  movement = entry.movement
   since = read_since(edit tx, movement, before)
-  after = refusals.undo(movement, before, since) catch refusal { fail refusal.in_full() }
+  after = refusals.undo(movement, before, since) catch refusal {
+    branch_id = voider.branch_id else fail refusal.in_full()
+    fail refusal.for_cashier(branch_id)
+  }
+
   save_books(edit tx, movement.denomination_id, before, after)
 
   if movement.settles_id is some(settled_id) {
@@ -229,7 +257,7 @@ pub fn void(edit tx: Tx, admin: Admin, id: Int) -> Entry {
     )
   }
 
-  mark_void(edit tx, admin, id)
+  mark_void(edit tx, voider.id, id)
 }
 
 // Voids an opening, and returns another that has the true count. The books go straight from the one
@@ -241,20 +269,22 @@ pub fn correct(edit tx: Tx, admin: Admin, id: Int, notes: Quantity) -> Entry {
   }
 
   before = lock_books(edit tx, opening.denomination_id)
-  _ = live_status(edit tx, id)
+
+  // Its status may have changed during the wait for the lock.
+  if read_entry(edit tx, id).status == :void { fail Obstacle.already_void.error() }
 
   since = read_since(edit tx, opening, before)
   after = refusals.correct(opening, notes, before, since) catch refusal { fail refusal.in_full() }
   save_books(edit tx, opening.denomination_id, before, after)
 
-  _ = mark_void(edit tx, admin, id)
+  _ = mark_void(edit tx, admin.id, id)
   add_entry(edit tx, admin.id, Movement { ..opening, notes })
 }
 
-fn mark_void(edit tx: Tx, admin: Admin, id: Int) -> Entry {
+fn mark_void(edit tx: Tx, account_id: Int, id: Int) -> Entry {
   row.required(tx.execute_one<Entry>("""
     update {access.journal_for_ledger()}
-    set status = 'void', voided_by = {admin.id}, voided_at = now()
+    set status = 'void', voided_by = {account_id}, voided_at = now()
     where id = {id} returning *
     """))
 }

@@ -158,7 +158,9 @@ pub fn set_schedule(economist: TestClient, order_id: Int, deliveries: [(Int, Int
   economist.put("/print-orders/{order_id}/deliveries", `{"items":[` + items.join(",") + "]}")
 }
 
-pub fn void(movement_id: Int) -> Reply { admin().post("/movements/{movement_id}/void", "") }
+pub fn void(movement_id: Int, client: TestClient = admin()) -> Reply {
+  client.post("/movements/{movement_id}/void", "")
+}
 
 pub fn correct(movement_id: Int, notes: Int, client: TestClient = admin()) -> Reply {
   client.post("/movements/{movement_id}/correct", json.object().put("notes", notes).finish())
