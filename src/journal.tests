@@ -363,6 +363,20 @@ test "a cashier's time runs from when a movement was recorded, whatever its day"
   })
 }
 
+test "a cashier's time ends at midnight in UTC" {
+  with_server(() => {
+    ann = open_both_branches().ann
+    morning_id = created(scene.issue(ann, bundles: 1))
+
+    wait(14h + 59m)  // The scene began at 09:00.
+    expect void(morning_id, ann).status() == 200
+    night_id = created(scene.issue(ann, bundles: 1))
+
+    wait(1m)
+    _ = refused(night_id, ann, 409, "too_late")
+  })
+}
+
 test "a cashier can't void what they aren't shown, an opening or a printing" {
   with_server(() => {
     Staff { eve, ann, bo } = open_both_branches()

@@ -1,7 +1,7 @@
 import json
 import keys
 import random
-import server/scenarios { Reply }
+import server/scenarios { Reply, wait }
 import ./books
 import ./scene { Staff, created, open_for_business, with_server }
 import ./history
@@ -78,6 +78,7 @@ data Line {
   notes: Int,
   worn: Int = 0,
   settles: Int? = none,
+  is_recorded_today: Bool = true,
 }
 
 fn total(lines: [Line], kind: Kind, branch: Int? = none) -> Int {
@@ -132,7 +133,15 @@ fn random_line(edit rng: random.Rng, lines: [Line]) -> Line {
   days_ago = [0, 0, 1, 200, 364, 365, 425][rng.below(7)]
   sent = lines.filter(line => line.kind is :deposit | :shipment | :printing)
   if rng.below(3) == 0 and rng.choice(sent.last_items(3)) is some(line) {
-    settling = Line { ..line, id: 0, kind: :arrival, days_ago, settles: line.id }
+    settling = Line {
+      ..line,
+      id: 0,
+      kind: :arrival,
+      days_ago,
+      settles: line.id,
+      is_recorded_today: true,
+    }
+
     if line.kind != :deposit { return settling }
     return Line { ..settling, kind: :sorting, worn: line.notes * rng.below(5) / 4 }
   }
@@ -218,6 +227,21 @@ fn correct_an_opening(edit rng: random.Rng, edit lines: List<Line>) {
   }
 }
 
+fn record_a_line(edit rng: random.Rng, staff: Staff, edit lines: List<Line>) {
+  line = random_line(edit rng, lines)
+  reply = send(staff, line)
+  if makes_sense(lines + [line]) {
+    lines.push(Line { ..line, id: created(reply) })
+  } else {
+    expect reply.status() == 409
+  }
+}
+
+const openings: List<Line> = [
+  Line { id: 1, kind: :opening, branch: 0, days_ago: 424, notes: 10_000 },
+  Line { id: 2, kind: :opening, branch: 1, days_ago: 424, notes: 2000 },
+]
+
 test "the server takes just the movements, voids and corrections that a plain journal does" (
   seed: u32,
 ) {
@@ -226,28 +250,55 @@ test "the server takes just the movements, voids and corrections that a plain jo
     staff = open_for_business()
     _ = created(scene.place_order(staff.eve, 2027, batches: 1000))
     var rng = random.new(seed)
-    var lines: List<Line> = [
-      Line { id: 1, kind: :opening, branch: 0, days_ago: 424, notes: 10_000 },
-      Line { id: 2, kind: :opening, branch: 1, days_ago: 424, notes: 2000 },
-    ]
-
+    var lines = copy openings
     for step in 1..=60 {
       if rng.below(4) == 0 and rng.choice(lines.last_items(6))?.id is some(id) {
         rest = lines.filter(line => line.id != id)
         expect scene.void(id).status() == if makes_sense(rest) { 200 } else { 409 }
         if makes_sense(rest) { lines = rest }
       } else {
-        line = random_line(edit rng, lines)
-        reply = send(staff, line)
-        if makes_sense(lines + [line]) {
-          lines.push(Line { ..line, id: created(reply) })
-        } else {
-          expect reply.status() == 409
-        }
+        record_a_line(edit rng, staff, edit lines)
       }
 
       if step % 10 == 5 { correct_an_opening(edit rng, edit lines) }
       if step % 10 == 0 { expect_figures(staff, lines) }
+    }
+  })
+}
+
+// Returns the status of a void by a cashier of the branch `at`.
+fn void_status(lines: [Line], line: Line, at: Int) -> Int {
+  if line.branch != at and line.kind != :shipment { return 404 }
+  if line.kind is :opening | :printing { return 403 }
+
+  is_unsorted = line.kind == :deposit and not lines.any(other => other.settles == line.id)
+  if not (line.is_recorded_today or is_unsorted) { return 409 }
+  if not makes_sense(lines.filter(other => other.id != line.id)) { return 409 }
+  if line.kind == :shipment and line.branch == at { 403 } else { 200 }
+}
+
+test "as days pass, cashiers can void just what a plain journal lets them" (seed: u32) {
+  set_time_limit(120s)
+  with_server(() => {
+    staff = open_for_business()
+    _ = created(scene.place_order(staff.eve, 2027, batches: 1000))
+    var rng = random.new(seed)
+    var lines = copy openings
+    for step in 1..=60 {
+      record_a_line(edit rng, staff, edit lines)
+      if rng.below(2) == 0 and rng.choice(lines.last_items(6)) is some(line) {
+        (id, at) = (line.id, 1 + rng.below(2))
+        status = void_status(lines, line, at)
+        expect scene.void(id, [staff.ann, staff.bo][at - 1]).status() == status
+        if status == 200 { lines.retain(other => other.id != id) }
+      }
+
+      if step % 15 == 0 {
+        expect_figures(staff, lines)
+        wait(24h)
+        lines =
+          lines.map(line => Line { ..line, days_ago: line.days_ago + 1, is_recorded_today: false })
+      }
     }
   })
 }

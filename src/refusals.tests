@@ -78,5 +78,6 @@ test "a cashier can't tell how many notes another branch has issued" {
     expect scene.ship(staff.bo, to_branch_id: 1, notes: 1500).status() == 409
     expect scene.sort(staff.bo, created(secret), reusable: 100, worn: 0).status() == 404
     expect scene.receive(staff.bo, created(secret)).status() == 404
+    expect scene.void(created(secret), staff.bo).status() == 404
   })
 }
