@@ -414,3 +414,44 @@ test "a cashier's void is refused over circulation with no figure, whichever day
     expect refused(id, ann, 409, "impossible_circulation") == told
   })
 }
+
+test "an old deposit is voided once or sorted, however many people try at the same time" {
+  set_time_limit(120s)
+  with_server(() => {
+    ann = open_both_branches().ann
+    (al, cy) = (scene.add_cashier("al", 1), scene.add_cashier("cy", 1))
+    (id, _) = (created(scene.deposit(ann, 100)), created(scene.deposit(ann, 500)))
+
+    wait(24h)
+    outcomes = simulate(only: [], () => tasks.map_index(4, i => {
+      if i == 0 { return outcome(scene.sort(cy, id, reusable: 100, worn: 0)) }
+      reply = void(id, [ann, al, scene.admin()][i - 1])
+      if reply.status() == 200 { "by {reply.int_at("voided_by")}" } else { reply.text_at("code") }
+    }))
+
+    if outcomes[0] == "saved" {
+      expect outcomes == ["saved", "too_late", "too_late", "settled"]
+      expect vault_of(ann) == Vault { ready: 10_100, unsorted: 500 } and circulating() == 999_400
+    } else {
+      winner = ann.get("/movements?status=void").int_at("items.0.voided_by")
+      expect outcomes.sorted() == ["already_void", "already_void", "by {winner}", "not_pending"]
+      expect vault_of(ann) == Vault { ready: 10_000, unsorted: 500 } and circulating() == 999_500
+    }
+  })
+}
+
+test "a cashier whose reply was lost gets it by retrying, even after midnight" {
+  set_time_limit(120s)
+  with_server(() => {
+    ann = open_both_branches().ann
+    id = created(scene.issue(ann, bundles: 50))
+    with_key = ann.with_header("idempotency-key", "k")
+    _ = simulate(only: [:lost_reply], () => void(id, with_key))
+    retried = void(id, with_key)
+    expect retried.status() == 200 and retried.int_at("voided_by") == 3
+
+    wait(16h)
+    expect void(id, with_key).body == retried.body
+    expect vault_of(ann) == Vault { ready: 10_000 }
+  })
+}

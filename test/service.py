@@ -49,11 +49,22 @@ def utc_today():
     return datetime.now(timezone.utc).date()
 
 
+def avoid_midnight():
+    """If this is a day's last minute, waits for the next day."""
+    if (until_midnight := -time.time() % 86_400) < 60:
+        time.sleep(until_midnight)
+
+
+def add_cashier(number, branch):
+    """Returns a new cashier's token."""
+    account = post(ADMIN, "/accounts", name=f"Cashier {number}", role="cashier", branch_id=branch)
+    return call(ADMIN, f"/accounts/{account}/token", {})["token"]
+
+
 def add_branch(number):
     """Returns a new branch's id, and its cashier's token."""
     branch = post(ADMIN, "/branches", name=f"Branch {number}")
-    account = post(ADMIN, "/accounts", name=f"Cashier {number}", role="cashier", branch_id=branch)
-    return branch, call(ADMIN, f"/accounts/{account}/token", {})["token"]
+    return branch, add_cashier(number, branch)
 
 
 @contextmanager

@@ -4,7 +4,6 @@
 The model follows the rules' words in exact fractions, and tries one more bundle at a time.
 """
 import random
-import time
 from concurrent.futures import ThreadPoolExecutor
 from dataclasses import dataclass
 from datetime import timedelta
@@ -12,7 +11,9 @@ from fractions import Fraction
 from itertools import count
 from math import ceil
 
-from service import ADMIN, MAX_NOTES, add_branch, call, expect_equal, post, running, utc_today
+from service import (
+    ADMIN, MAX_NOTES, add_branch, avoid_midnight, call, expect_equal, post, running, utc_today,
+)
 
 POLICY = dict(batch_size=1000, reserve_percent=10, yearly_growth_percent=20, assumed_life_days=500)
 
@@ -270,9 +271,7 @@ def check_the_largest_figures(cashiers):
     expect_equal([item["due_day"] for item in plan["overdue"]], ["1900-01-01"])
 
 
-# A plan is only good on its own day, so don't start in the last minute of one.
-if (until_midnight := -time.time() % 86_400) < 60:
-    time.sleep(until_midnight)
+avoid_midnight()  # A plan is only good on its own day.
 
 with running():
     post(ADMIN, "/banks", name="Harbour")

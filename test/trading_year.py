@@ -9,7 +9,10 @@ from datetime import date, timedelta
 from fractions import Fraction
 from math import ceil
 
-from service import ADMIN, MAX_NOTES, add_branch, call, expect_equal, post, running, utc_today
+from service import (
+    ADMIN, MAX_NOTES, add_branch, add_cashier, avoid_midnight, call, expect_equal, post, running,
+    utc_today,
+)
 
 BRANCHES, IN_CIRCULATION, IN_EACH_VAULT, BUNDLE, BATCH = 4, 5_000_000, 900_000, 100, 250_000
 
@@ -136,6 +139,35 @@ def check_the_largest_figures():
     expect_equal(len(call(ADMIN, "/shortages")["items"]), BRANCHES)
 
 
+def try_to_void(token, movement):
+    """Returns the void movement, or None if someone else got there first."""
+    try:
+        return call(token, f"/movements/{movement}/void", {})
+    except AssertionError as refusal:
+        assert "already_void" in str(refusal), refusal
+
+
+def check_racing_voids():
+    """Half of all the notes stay issued, so the books alone wouldn't stop a second void."""
+    half = MAX_NOTES // 2
+    policy = dict(batch_size=1, reserve_percent=0, assumed_life_days=500)
+    raced = post(ADMIN, "/denominations", face_value=20, bundle_size=half, policy=policy)
+    branch, cashier = add_branch(BRANCHES)
+    voiders = [ADMIN, cashier, *(add_cashier(number, branch) for number in range(4))]
+    post(ADMIN, "/openings", denomination_id=raced, branch_id=branch, notes=MAX_NOTES)
+    issue = dict(denomination_id=raced, bank_id=1, bundles=1)
+    post(cashier, "/issues", **issue)
+
+    avoid_midnight()  # A cashier can't void yesterday's issue.
+    with ThreadPoolExecutor(len(voiders)) as pool:
+        for _ in range(100):
+            slip = post(cashier, "/issues", **issue)
+            voided = list(filter(None, pool.map(lambda token: try_to_void(token, slip), voiders)))
+            expect_equal(voided, call(cashier, "/movements?limit=1")["items"])
+    expect_equal(call(ADMIN, f"/denominations/{raced}/position")["in_circulation"], half)
+
+
 with running():
     check_a_year()
     check_the_largest_figures()
+    check_racing_voids()
