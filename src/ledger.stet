@@ -7,7 +7,7 @@ import server/db { Tx }
 import server/row
 import ./access { Admin, Cashier, Economist, Voider }
 import ./books { Books, Count, Quantity, Vault }
-import ./movement { Kind, Movement }
+import ./movement { Kind, Movement, only_recalls_from_others }
 import ./refusals { Extremes, Lows, Refusal, Since }
 import ./wire
 
@@ -220,6 +220,23 @@ fn Obstacle.error(self) -> error.Error {
 
 // `cashier_at` is the branch of the cashier who asks, or none for an admin.
 fn Entry.obstacle_to_void(self, cashier_at: Int?, today: Date) -> Obstacle? {
+  // It isn't void, and no sorting or arrival rests on it.
+  spec is_free = if @movement.kind is :printing | :shipment | :deposit {
+    @status == :pending
+  } else {
+    @status == :done
+  }
+
+  spec is_in_time = time.date(@recorded_at) >= today or (@movement.kind == :deposit and is_free)
+
+  claim if cashier_at is none {
+    (result is none) == is_free and result is none | some(:already_void | :settled)
+  }
+
+  claim if cashier_at is some(branch) {
+    (result is none) == (@movement.is_work_of(branch) and is_free and is_in_time)
+  }
+
   (kind, is_cashier) = (@movement.kind, cashier_at is not none)
   if is_cashier and kind is :opening | :printing { return :admins_only }
   if @status == :void { return :already_void }
@@ -235,14 +252,28 @@ fn Entry.obstacle_to_void(self, cashier_at: Int?, today: Date) -> Obstacle? {
 
 // Undoes a movement that was recorded by mistake. It stays in the journal, but counts for nothing.
 pub fn void(edit tx: Tx, voider: Voider, id: Int) -> Entry {
-  shown = error.found(tx.find<Entry>(access.visible_journal(voider.as_viewer()), id))
-  before = lock_books(edit tx, shown.movement.denomination_id)
-  entry = read_entry(edit tx, id)  // Its status may have changed during the wait for the lock.
+  // Nothing is undone unless this caller may void it.
+  claim before refusals.undo(undone, _, _) {
+    any Entry.obstacle_to_void(judged, cashier_at, _) returned none {
+      judged.movement == undone and cashier_at == voider.branch_id
+    }
+  }
+
+  // All that a cashier's void can do to another vault is to take back notes on their way to it.
+  claim before save_books(_, _, was, now) {
+    if voider.branch_id is some(own) { only_recalls_from_others(own, was, now) }
+  }
+
+  var entry = error.found(tx.find<Entry>(access.visible_journal(voider.as_viewer()), id))
+  movement = entry.movement
+  before = lock_books(edit tx, movement.denomination_id)
+
+  // Its status may have changed during the wait for the lock.
+  entry.status = read_entry(edit tx, id).status
   if entry.obstacle_to_void(voider.branch_id, wire.today()) is some(obstacle) {
     fail obstacle.error()
   }
 
-  movement = entry.movement
   since = read_since(edit tx, movement, before)
   after = refusals.undo(movement, before, since) catch refusal {
     branch_id = voider.branch_id else fail refusal.in_full()

@@ -100,6 +100,23 @@ pub spec fn Movement.can_be_taken_back(self, held: Books) -> Bool {
   }
 }
 
+// If it can't be taken back, this is the place that a refusal names.
+pub spec fn Movement.place_in_the_way(self, held: Books) -> Place {
+  branch = @branch_id else return :circulation
+  match @kind {
+    :opening | :arrival => :ready(branch)
+    :printing | :shipment => :transit(branch)
+    :issue => :circulation
+    :deposit => :unsorted(branch)
+    :sorting => if held.vault(branch).ready < @notes - (@worn else 0) {
+      :ready(branch)
+    } else {
+      :worn(branch)
+    }
+    :destruction => :shredder
+  }
+}
+
 // Whether it's for a cashier of that branch to record.
 pub spec fn Movement.is_work_of(self, branch: Int) -> Bool {
   match @kind {
@@ -205,9 +222,30 @@ pub fn Movement.applied_to(self, before: Books) -> Books {
   after
 }
 
+// Whether every other branch's vault is as it was, but for having fewer notes on their way to it.
+pub spec fn only_recalls_from_others(own: Int, before: Books, after: Books) -> Bool {
+  every other: Int {
+    (was, now) = (before.vault(other), after.vault(other))
+    other == own
+      or (now.in_transit <= was.in_transit and now == Vault { ..was, in_transit: now.in_transit })
+  }
+}
+
 // Puts the notes back where they came from, or fails if they've since moved on.
 pub fn Movement.undone_from(self, before: Books) -> Books {
   claim succeeds == @can_be_taken_back(before)
+  claim if fails too_few {
+    too_few.place == @place_in_the_way(before) and too_few.held == before.held(too_few.place)
+  }
+
+  claim if succeeds {
+    result.circulating == before.circulating - @circulation_change()
+  }
+
+  claim every own: Int {
+    if succeeds and @is_work_of(own) { only_recalls_from_others(own, before, result) }
+  }
+
   claim every place: Place {
     if succeeds {
       result.held(place)

@@ -58,6 +58,26 @@ pub fn undo(movement: Movement, before: Books, since: Since) -> Books {
       and stays_possible(since.circulation, -movement.circulation_change()))
   claim if succeeds { identical(result, movement.undone_from(before)) }
 
+  // A refusal is about today's notes first, then the vault's past, and then circulation's.
+  claim if fails refusal {
+    (is_held, worn) = (movement.can_be_taken_back(before), movement.worn else 0)
+    ready = movement.notes - worn
+    match refusal {
+      :too_few(too_few) => not is_held
+        and too_few.place == movement.place_in_the_way(before)
+        and too_few.held == before.held(too_few.place)
+      :ready_overdrawn(left) => is_held
+        and not could_do_without(movement, since.vault)
+        and ready > 0
+        and left == since.vault.ready - ready < 0
+      :worn_overdrawn(left) => is_held
+        and worn > 0
+        and ready <= max(since.vault.ready, 0)
+        and left == since.vault.worn - worn < 0
+      :impossible_history(_) => is_held and could_do_without(movement, since.vault)
+    }
+  }
+
   after = movement.undone_from(before) catch too_few { fail Refusal.too_few(too_few) }
   check_lows(movement, since.vault, before, after)
   check_history(since.circulation, after.circulating - before.circulating)
@@ -216,6 +236,41 @@ pub proof fn a_refusal_hides_other_figures(
   // If just one does, that's because it doesn't fit with circulation there.
   claim if told_to_cashier(branch, movement, one, since_one) returns some(_)
       and told_to_cashier(branch, movement, other, since_other) returns none {
+    one.circulating + change < 0 or not stays_possible(since_one.circulation, change)
+  }
+}
+
+fn told_of_void(branch: Int, movement: Movement, before: Books, since: Since) -> error.Error? {
+  _ = undo(movement, before, since) catch refusal { return refusal.for_cashier(branch) }
+  none
+}
+
+// The same holds for a void.
+pub proof fn a_refused_void_hides_other_figures(
+  branch: Int,
+  movement: Movement,
+  one: Books,
+  since_one: Since,
+  other: Books,
+  since_other: Since,
+) {
+  require movement.is_work_of(branch) and one.vault(branch) == other.vault(branch)
+  require since_one.vault == since_other.vault
+
+  // The database keeps a pending shipment's notes in transit, and a destruction's destroyed.
+  require if movement.kind is :shipment | :destruction {
+    movement.can_be_taken_back(one) and movement.can_be_taken_back(other)
+  }
+
+  spec change = -movement.circulation_change()
+
+  claim if told_of_void(branch, movement, one, since_one) returns some(in_one)
+      and told_of_void(branch, movement, other, since_other) returns some(in_other) {
+    identical(in_one, in_other)
+  }
+
+  claim if told_of_void(branch, movement, one, since_one) returns some(_)
+      and told_of_void(branch, movement, other, since_other) returns none {
     one.circulating + change < 0 or not stays_possible(since_one.circulation, change)
   }
 }
