@@ -133,7 +133,9 @@ A supply plan, given each vault's ready notes, rates, transit days and awaited n
 Cashiers:
 
 - A cashier only records their own branch's movements, and all that those can do to another vault is to send it notes. Finding the cashier's branch, and that what they sort or receive belongs to it, is only tested.
-- When the books refuse a cashier, the refusal is the same whatever is in circulation or in other vaults. Whether they're refused depends only on their own vault and its past, and on whether the movement fits with circulation. NOTES.md says what that still tells them. That the routes send this refusal is only tested, and nothing checks how long a reply takes.
+- A cashier's void is put to the books just when the movement is one for their branch to record, isn't void, sorted or received, and either wasn't recorded before today or is a deposit. An admin's only has to be neither void, sorted nor received. Finding the caller's branch, today's date and the movement's status, and which refusal comes first, are only tested.
+- All that a cashier's void can do to another vault is to take back notes that were on their way to it.
+- When the books refuse a cashier's movement or void, the refusal is the same whatever is in circulation or in other vaults. Whether they're refused depends only on their own vault and its past, and on whether it fits with circulation. For a void, that assumes what Postgres checks below: a pending shipment's notes are still in transit, and a destruction's count as destroyed. NOTES.md says what a refusal still tells them. That the routes send this refusal is only tested, and nothing checks how long a reply takes.
 
 Tokens:
 
@@ -150,6 +152,7 @@ Tokens:
 
 - The other refusals, such as for a miscount, a date, or a printing beyond its order, and the queries behind the reports. Random movements, late entries, voids and corrections are compared with a plain journal, and random vaults' shortages with a plain model. test/trading_year.py runs a year of trading through two real servers, and compares the reports with a plain model.
 - That after a correction every report is what the true count would have given, that a refused one changes nothing, and that nobody sees one half made.
+- That a cashier's void leaves the figures that an admin's would, that the journal names who recorded and who voided a movement, that a refused void changes nothing, and that only one of several at once is accepted. test/trading_year.py also races those on two real servers.
 - That a plan's shipments are all accepted, that the same request then proposes no more, that `short_on` agrees with `/shortages` when nothing is awaited, and the `overdue` list. test/supply_plans.py checks those on random books, and compares each whole plan with a plain model.
 - That a plan or a schedule counts no note twice while printings and voids are being recorded.
 - Roles, retries, and cashiers and admins working at once. Thousands of generated requests look for one that gets a 500.
