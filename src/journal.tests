@@ -417,6 +417,7 @@ test "a cashier's void is refused over circulation with no figure, whichever day
 
 test "an old deposit is voided once or sorted, however many people try at the same time" {
   set_time_limit(120s)
+  head_start = each(0ms, 1ms, 1s)  // With none, the sorting loses in every order that's tried.
   with_server(() => {
     ann = open_both_branches().ann
     (al, cy) = (scene.add_cashier("al", 1), scene.add_cashier("cy", 1))
@@ -425,6 +426,7 @@ test "an old deposit is voided once or sorted, however many people try at the sa
     wait(24h)
     outcomes = simulate(only: [], () => tasks.map_index(4, i => {
       if i == 0 { return outcome(scene.sort(cy, id, reusable: 100, worn: 0)) }
+      wait(head_start)
       reply = void(id, [ann, al, scene.admin()][i - 1])
       if reply.status() == 200 { "by {reply.int_at("voided_by")}" } else { reply.text_at("code") }
     }))
