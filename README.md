@@ -98,32 +98,38 @@ NOTES.md has the finer rules, and any open question.
 
 ## What's proved, and what isn't
 
-No proof sees what a SQL statement does. So each starts from the figures that were read from the database, and ends before they're saved or written as JSON. None says that a request can't end in a panic.
+No proof sees what a SQL statement does. So each starts from the figures that were read from the database, and ends before they're saved or written as JSON. Reading a request is also only tested: for example, that bundles become the right number of notes, or that a sorting's reusable and worn counts aren't swapped. No proof says that a request can't end in a panic.
 
 ### Proved
 
 The books:
 
 - A denomination's books, and the position made from them, always balance: printed notes equal those in vaults, in transit, in circulation and destroyed. That the position has each figure under the right heading is only tested.
-- The books allow a movement just when the place that it draws on has enough notes, and a void just when the places that received them still do. On every day since its own, either also has to keep circulation between zero and a trillion, and not take its vault's ready or worn notes below zero. Finding the lowest and highest figures since that day is only tested.
-- Only ready notes can be issued or shipped. Voids apart, notes only become ready by an opening balance or its correction, by arriving where they were sent, or by being sorted as reusable. They only leave transit by arriving, only a sorting reduces the unsorted notes, and worn notes only leave for the shredder.
+- The books allow a movement or a void just when all of these hold. Finding the past figures is only tested.
+  - Each place that it takes notes from has enough now.
+  - It wouldn't take its vault's ready or worn notes below zero on any day since the movement's.
+  - It wouldn't take circulation below zero or over a trillion on any of those days.
+- Only ready notes can be issued or shipped.
+- Except by a void:
+  - Notes only become ready by an opening balance or its correction, by arriving where they were sent, or by being sorted as reusable.
+  - Notes only leave transit by arriving, only a sorting reduces the unsorted notes, and worn notes only leave for the shredder.
 - Undoing a movement straight away leaves every place as it was.
 - The books allow a correction just when the new count keeps the opening's place at or above zero on every day since, and doesn't pass the trillion. Every place then changes by just the difference that the true count would have made at first. Finding the place's past, and putting the new opening in the journal, are only tested.
-- Every route that saves the books has called for their lock in the same transaction, and saves the result of a movement, a void or a correction that they allowed.
+- A route only saves the books after asking for their lock in the same transaction. What it saves is the result of a movement, a void or a correction that they allowed.
 
-The forecasts, given the books, the last year's history, the holidays, the open orders and each vault's rates:
+The forecasts, given the books, the last year's history, the holidays, the open orders and each vault's rates. Working those out, including each past day's circulation and where the history starts, is only tested.
 
 - The life follows the formula above, rounded down to whole days, and to no less than one.
-- The projection has just the days from today through 31 December of next year. Each is the starting figure above, with the growth up to that day and its highest holiday, rounded up to a whole note. Today's is never less than what's out, and is only more if it starts from a day that wasn't a holiday.
+- The projection covers just the days from today through 31 December of next year. Each day's figure follows the rule for circulation above, with that day's highest holiday, rounded up to a whole note. Today's is never less than what's circulating. It's only more if the projection starts from a day that wasn't a holiday.
 - The order covers every one of those days and holidays, plus the reserve and the wear, in the fewest whole batches that do, without counting on unsorted or worn notes. `peak_day` is a day on which the peak falls. The figures shown as `available` are only tested.
 - A vault runs short on the first day, from tomorrow, that its ready notes can't meet the demand described above. Each denomination's list has every such vault and no other, and the sort puts the soonest first. Gathering them into one report is only tested.
-- A denomination's shortages ask for only its own books, history, holidays and rates, and are projected with the holidays that came back. What those queries return is only tested.
+- A denomination's shortages ask the database for its own books, history, holidays and rates, and use those holidays. That the life, the proposal and the supply plan ask for the right denomination's is only tested.
 
 An order's schedule, given its deliveries in order and its printings to each branch:
 
 - Each delivery's outstanding notes follow the rule above. An uncanceled order's notes are exactly its printed, outstanding and unscheduled ones, and a canceled order has none outstanding or unscheduled. Adding up the orders for a plan is only tested.
 
-A supply plan, given each vault's ready notes, rates, transit days and awaited notes. Finding those for each vault is only tested.
+A supply plan, given the projection and each vault's ready notes, rates, transit days and awaited notes. Finding those is only tested.
 
 - A vault is short by the shortages' own rule, with the notes that are due from today through that day added. Overdue ones don't count.
 - `short_on`, `needs`, `spare`, `unmet` and `still_short_on` are as described above.
@@ -133,9 +139,13 @@ A supply plan, given each vault's ready notes, rates, transit days and awaited n
 Cashiers:
 
 - A cashier only records their own branch's movements, and all that those can do to another vault is to send it notes. Finding the cashier's branch, and that what they sort or receive belongs to it, is only tested.
-- A cashier's void is put to the books just when the movement is one for their branch to record, isn't void, sorted or received, and either wasn't recorded before today or is a deposit. An admin's only has to be neither void, sorted nor received. Finding the caller's branch, today's date and the movement's status, and which refusal comes first, are only tested.
+- A cashier can only void their own branch's work, which leaves out openings, printings and shipments from other branches. They can't void what was recorded before today, unless it's an unsorted deposit.
+- Neither a cashier nor an admin can void what's already void, sorted or received.
+- Those two rules refuse no other void. But that such a void then goes through, if the books allow it, is only tested. So are the order of the refusals, and finding the caller's role and branch, today's date, and the movement's status and time of recording.
 - All that a cashier's void can do to another vault is to take back notes that were on their way to it.
-- When the books refuse a cashier's movement or void, the refusal is the same whatever is in circulation or in other vaults. Whether they're refused depends only on their own vault and its past, and on whether it fits with circulation. For a void, that assumes what Postgres checks below: a pending shipment's notes are still in transit, and a destruction's count as destroyed. NOTES.md says what a refusal still tells them. That the routes send this refusal is only tested, and nothing checks how long a reply takes.
+- Whether the books refuse a cashier's movement or void depends only on their own vault and its past, and on whether it fits with circulation. The refusal reads the same whatever is in circulation or in other vaults. NOTES.md says what it still tells them.
+  - For a void, this assumes what Postgres checks below: a pending shipment's notes are still in transit, and a destruction's notes are counted as destroyed.
+  - That the routes send this refusal is only tested, and nothing checks how long a reply takes.
 
 Tokens:
 
