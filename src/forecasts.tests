@@ -2,7 +2,7 @@ import json
 import keys
 import random
 import server/scenarios { TestClient }
-import ./scene { created, days_ago, days_ahead, open_for_business, with_server }
+import ./scene { created, days_ago, days_ahead, in_january, open_for_business, with_server }
 
 with scenarios
 with Keys, keys.KeyChecks = scene.secrets()
@@ -29,6 +29,35 @@ test "life is measured from the last 365 days' destructions, leaving out void on
 
     expect scene.void(mistake).status() == 200
     expect staff.eve.get("/denominations/1/life").int_at("days") == 7300
+  })
+}
+
+// Expects the proposal to show the same life as the denomination does.
+fn life_and_batches(economist: TestClient) -> (Life, Int) {
+  (life, proposal) = (economist.get("/denominations/1/life").body, economist.get("/proposal"))
+  expect proposal.json_at("items.0.life") == life
+  (json.decode<Life>(life), proposal.int_at("items.0.order.batches"))
+}
+
+test "shredding a few of the worn notes, or all of them, leaves the life and the order alone" {
+  in_january(() => {
+    staff = scene.start_empty_books()
+    (ann, day) = (staff.ann, days_ago(10))
+    _ = created(scene.add_opening(staff.eve, 1_000_000, days_ago(364)))
+    _ = created(scene.add_opening(staff.eve, 365_000, days_ago(364), branch_id: 1))
+    _ = created(scene.issue(ann, bundles: 3650, day))
+    _ = created(scene.sort(ann, created(scene.deposit(ann, 365_000, day)), 0, worn: 365_000, day))
+    (first, batches) = life_and_batches(staff.eve)
+    expect (first.days, first.notes_destroyed, batches) == (1000, 0, 824)
+
+    _ = created(scene.destroy(ann, 100, days_ago(0)))
+    expect life_and_batches(staff.eve) == (Life { ..first, notes_destroyed: 100 }, 824)
+
+    _ = created(scene.destroy(ann, 364_900, days_ago(0)))
+    expect staff.eve.get("/denominations/1/life").body
+      == `{"days":1000,"source":"measured","days_observed":365,`
+        + `"notes_worn":365000,"notes_destroyed":365000}`
+    expect life_and_batches(staff.eve) == (Life { ..first, notes_destroyed: 365_000 }, 824)
   })
 }
 

@@ -2,7 +2,7 @@
 import json
 import keys { FakeKeys }
 import server/db { Schema }
-import server/scenarios { Reply, TestClient, as_user }
+import server/scenarios { Reply, TestClient, as_user, move_clock }
 import server/test_db
 import ./database
 import ./history
@@ -20,6 +20,15 @@ pub fn secrets() -> FakeKeys {
 }
 
 pub fn with_server(scene: fn()) { test_db.run(main.main, database.Migrations.steps, scene) }
+
+// Today is 2027-01-08, which leaves 724 days to plan for.
+pub fn in_january(scene: fn()) {
+  with_server(() => {
+    move_clock(24h * -52)
+    expect days_ago(0) == "2027-01-08"
+    scene()
+  })
+}
 
 fn with_token(name: Str, token: Str) -> TestClient {
   as_user(name).with_header("authorization", "Bearer {token}")
