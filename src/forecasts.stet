@@ -5,7 +5,7 @@ import server/db { Tx }
 import server/http
 import server/verbs { Verbs }
 import ./access { Economist }
-import ./books { Books, Vault }
+import ./books { Books, Count, Vault }
 import ./denominations { Denomination, FaceValue }
 import ./history { BranchTurnover, History }
 import ./holidays
@@ -123,6 +123,27 @@ fn proposal_line(
     life: estimate,
     peak_day: history.days_after(today, days_to_peak),
     order,
+  }
+}
+
+// The two sets of books and histories may differ in how many of their worn notes are destroyed.
+pub proof fn shredding_changes_no_life_or_order(
+  denomination: Denomination,
+  one: Books,
+  other: Books,
+  past: History,
+  destroyed: Count,
+  seasons: [Season],
+  on_order: Size,
+  today: Date,
+) {
+  require one.circulating == other.circulating
+  require proposal.usable(one, on_order) == proposal.usable(other, on_order)
+
+  spec other_past = History { ..past, destroyed }
+  claim if proposal_line(denomination, one, past, seasons, on_order, today) returns first
+      and proposal_line(denomination, other, other_past, seasons, on_order, today) returns second {
+    first.life.days == second.life.days and first.order.notes == second.order.notes
   }
 }
 

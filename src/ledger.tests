@@ -266,6 +266,34 @@ test "the server takes just the movements, voids and corrections that a plain jo
   })
 }
 
+fn life_and_order(staff: Staff) -> (Int, Text) {
+  days = staff.eve.get("/denominations/1/life").int_at("days")
+  (days, staff.eve.get("/proposal").json_at("items.0.order"))
+}
+
+test "recording or voiding a destruction never changes the life's days, or the order" (seed: u32) {
+  set_time_limit(120s)
+  with_server(() => {
+    staff = open_for_business()
+    _ = created(scene.place_order(staff.eve, 2029, batches: 1000))
+    var rng = random.new(seed)
+    var lines = copy openings
+    for _ in 0..30 { record_a_line(edit rng, staff, edit lines) }
+
+    before = life_and_order(staff)
+    for line in lines.filter(line => line.kind == :destruction) {
+      expect scene.void(line.id).status() == 200
+      expect life_and_order(staff) == before
+    }
+
+    for line in lines.filter(line => line.worn > 0) {
+      (days_ago, notes) = (rng.below(line.days_ago + 1), 1 + rng.below(line.worn))
+      _ = created(send(staff, Line { kind: :destruction, branch: line.branch, days_ago, notes }))
+      expect life_and_order(staff) == before
+    }
+  })
+}
+
 // Returns the status of a void by a cashier of the branch `at`.
 fn void_status(lines: [Line], line: Line, at: Int) -> Int {
   if line.branch != at and line.kind != :shipment { return 404 }
