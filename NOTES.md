@@ -18,6 +18,7 @@
 12. With nothing in transit or scheduled, a plan's `short_on` agrees with `/shortages` for the days that it covers.
 13. After a cashier's void, every figure is what an admin's void of that movement would have left, and the journal shows who recorded it and who voided it.
 14. A refused void changes nothing, and a movement is voided only once, however many people try at the same time.
+15. Recording or voiding a destruction never changes a life's days, or the order.
 
 ## Other rules
 
@@ -44,7 +45,7 @@
 - The reserve is a percentage of the projected peak, which economists set for each denomination.
 - Economists enter each holiday's dates and uplift, for each year. One that isn't entered isn't allowed for.
 - A denomination's history starts at its opening balance of circulation, or else when its notes first circulate.
-- Worn notes only count toward the life once they're destroyed, so a backlog at the shredder makes notes seem to last longer.
+- A note counts toward the life on its sorting's day, so a backlog of unsorted deposits makes notes seem to last longer.
 - Where holidays overlap, the highest uplift applies. If every day on record in the last 365 was a holiday, the projection starts from today's circulation without today's uplift, rounded down, for the proposal and the shortages alike.
 - The peak may fall in the rest of this year, and is never less than today's circulation.
 - What's unprinted of an order for next year or any earlier one counts as on order, until it's canceled, since a late printer still owes the notes. So the proposal falls to zero once it has been placed.

@@ -27,7 +27,7 @@ fn show_life(economist: Economist, edit tx: Tx, id: Int) -> Life {
   policy = denominations.find(edit tx, id).policy
   circulating = ledger.read_books(edit tx, economist, id).circulating
   past = history.read(edit tx, economist, id, circulating, wire.today())
-  life.estimate(past.circulation, past.destroyed, policy.assumed_life_days)
+  life.estimate(past.circulation, past.worn, past.destroyed, policy.assumed_life_days)
 }
 
 data ProposalLine {
@@ -98,7 +98,8 @@ fn proposal_line(
   claim is_planned_for(result.peak_day, today)
     and result.order.needed.peak == ahead.levels(growth)[days_between(today, result.peak_day)]
 
-  claim result.life == life.estimate(past.circulation, past.destroyed, rules.assumed_life_days)
+  claim result.life
+    == life.estimate(past.circulation, past.worn, past.destroyed, rules.assumed_life_days)
   claim 0
     <= result.order.needed.wear * result.life.days - ahead.levels(growth).sum()
     < result.life.days
@@ -111,7 +112,7 @@ fn proposal_line(
   claim 0 <= result.order.notes - lacking(result.order.needed, books, on_order) < rules.batch_size
 
   policy = denomination.policy
-  estimate = life.estimate(past.circulation, past.destroyed, policy.assumed_life_days)
+  estimate = life.estimate(past.circulation, past.worn, past.destroyed, policy.assumed_life_days)
   outlook = projection.outlook(books.circulating, past, seasons, today)
   levels = outlook.levels(policy.yearly_growth_percent)
   order = proposal.propose(books, on_order, levels, estimate.days, policy)

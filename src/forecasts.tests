@@ -7,28 +7,32 @@ import ./scene { created, days_ago, days_ahead, in_january, open_for_business, w
 with scenarios
 with Keys, keys.KeyChecks = scene.secrets()
 
-// Swaps worn notes for ready ones, so circulation stays level. Returns the destruction's id.
-fn replace_worn(cashier: TestClient, bundles: Int, day: Str) -> Int {
+// Swaps worn notes for ready ones, so circulation stays level. Returns the ids of the sorting and
+// the destruction.
+fn replace_worn(cashier: TestClient, bundles: Int, day: Str) -> (Int, Int) {
   notes = bundles * 100
   _ = created(scene.issue(cashier, bundles, day))
-  _ = created(scene.sort(cashier, created(scene.deposit(cashier, notes, day)), 0, notes, day))
-  created(scene.destroy(cashier, notes, day))
+  sorting = scene.sort(cashier, created(scene.deposit(cashier, notes, day)), 0, notes, day)
+  (created(sorting), created(scene.destroy(cashier, notes, day)))
 }
 
-test "life is measured from the last 365 days' destructions, leaving out void ones" {
+test "life is measured from the last 365 days' sortings, leaving out void ones" {
   with_server(() => {
     staff = open_for_business()
     _ = replace_worn(staff.ann, bundles: 3, day: "2026-03-01")
     expect staff.eve.get("/denominations/1/life").body
-      == `{"days":1000,"source":"assumed","days_observed":365,"notes_destroyed":0}`
+      == `{"days":1000,"source":"assumed","days_observed":365,"notes_worn":0,"notes_destroyed":0}`
 
     _ = replace_worn(staff.ann, bundles: 5, day: "2026-03-02")
-    mistake = replace_worn(staff.ann, bundles: 5, day: "2027-03-01")
+    (sorting_id, destruction_id) = replace_worn(staff.ann, bundles: 5, day: "2027-03-01")
     expect staff.eve.get("/denominations/1/life").body
-      == `{"days":3650,"source":"measured","days_observed":365,"notes_destroyed":1000}`
+      == `{"days":3650,"source":"measured","days_observed":365,`
+        + `"notes_worn":1000,"notes_destroyed":1000}`
 
-    expect scene.void(mistake).status() == 200
-    expect staff.eve.get("/denominations/1/life").int_at("days") == 7300
+    for id in [destruction_id, sorting_id] { expect scene.void(id).status() == 200 }
+    expect staff.eve.get("/denominations/1/life").body
+      == `{"days":7300,"source":"measured","days_observed":365,`
+        + `"notes_worn":500,"notes_destroyed":500}`
   })
 }
 

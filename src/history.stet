@@ -10,10 +10,11 @@ import ./shortage { Turnover }
 pub data History {
   first_day: Date,
   circulation: List<Count>,  // at the end of each day from `first_day`, and so far today
+  worn: Count,               // sorted as worn on those days
   destroyed: Count,
 }
 
-data DayTotals is Row { day: Date, circulation_change: Int, destroyed: Count }
+data DayTotals is Row { day: Date, circulation_change: Int, worn: Count, destroyed: Count }
 
 pub fn days_after(day: Date, days: Int) -> Date {
   day.plus_days(days) else panic("today is years away from the ends of the calendar")
@@ -39,6 +40,7 @@ pub fn read(
 
   totals = tx.all<DayTotals>("""
     select day, sum(circulation_change)::bigint as circulation_change,
+      coalesce(sum(worn), 0)::bigint as worn,
       coalesce(sum(notes) filter (where kind = 'destruction'), 0)::bigint as destroyed
     from {journal} where day >= {since} group by day
     """)
@@ -59,7 +61,9 @@ fn replay(totals: [DayTotals], circulating: Count, since: Date, today: Date) -> 
     if level > 0 or not circulation.is_empty() { circulation.push(level) }
   }
 
-  History { first_day: days_after(today, 1 - circulation.size), circulation, destroyed }
+  first_day = days_after(today, 1 - circulation.size)
+  worn = totals.filter(found => first_day <= found.day <= today).sum(found => Int(found.worn))
+  History { first_day, circulation, worn, destroyed }
 }
 
 pub data BranchTurnover is Row { id: Int, name: Text, turnover: Turnover }

@@ -5,6 +5,7 @@ import server/scenarios { Reply, wait }
 import ./books
 import ./scene { Staff, created, open_for_business, with_server }
 import ./history
+import ./life { Life }
 import ./wire
 
 with scenarios
@@ -121,11 +122,20 @@ fn makes_sense(lines: [Line]) -> Bool {
   })
 }
 
-fn life_days(lines: [Line]) -> Int {
-  levels = List.filled_by(365, days_ago => circulating(lines, days_ago))
-  destroyed = total(lines.filter(line => line.days_ago < 365), :destruction)
-  has_90_days = levels[89..].any(notes => notes > 0)
-  if has_90_days and destroyed > 0 { max(levels.sum() / destroyed, 1) } else { 1000 }
+fn life_of(lines: [Line]) -> Life {
+  opened = lines.first_where(line => line.branch == 0)?.days_ago
+  on_record = min((opened else 364) + 1, 365)
+  levels = List.filled_by(on_record, days_ago => circulating(lines, days_ago))
+  days_observed = (levels.find_last_where(notes => notes > 0) else -1) + 1
+  worn = lines.filter(line => line.days_ago < days_observed).sum(line => line.worn)
+  is_measured = days_observed >= 90 and worn > 0
+  Life {
+    days: if is_measured { max(levels.sum() / worn, 1) } else { 1000 },
+    source: if is_measured { :measured } else { :assumed },
+    days_observed,
+    notes_worn: worn,
+    notes_destroyed: total(lines.filter(line => line.days_ago < on_record), :destruction),
+  }
 }
 
 // The days fall on both sides of the opening balances, and of the start of the last year.
@@ -190,7 +200,7 @@ fn expect_figures(staff: Staff, lines: [Line]) {
   expect position.int_at("printed") == printed(lines)
   expect position.int_at("in_circulation") == circulating(lines, 0)
   expect position.int_at("destroyed") == total(lines, :destruction)
-  expect staff.eve.get("/denominations/1/life").int_at("days") == life_days(lines)
+  expect staff.eve.get("/denominations/1/life").body == json.encode(life_of(lines))
 
   vaults = staff.eve.get("/vaults")
   for i in 0..vaults.int_at("items.size") {

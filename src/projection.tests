@@ -6,7 +6,13 @@ fn season(first_day: Str, last_day: Str, uplift_percent: Margin) -> Season {
 
 // Circulation has risen from 1,000 to 1,300 over the three days to 21 December.
 fn outlook_with(seasons: [Season]) -> Outlook {
-  past = History { first_day: on("2027-12-19"), circulation: [1000, 1100, 1300], destroyed: 0 }
+  past = History {
+    first_day: on("2027-12-19"),
+    circulation: [1000, 1100, 1300],
+    worn: 0,
+    destroyed: 0,
+  }
+
   outlook(1300, past, seasons, on("2027-12-21"))
 }
 
@@ -36,7 +42,7 @@ test "with no ordinary day on record, the baseline is today's circulation withou
 
 test "the outlook runs through the end of next year" {
   (today, days) = each((on("2027-01-01"), 731), (on("2028-01-01"), 731), (on("2028-12-31"), 366))
-  past = History { first_day: today, circulation: [], destroyed: 0 }
+  past = History { first_day: today, circulation: [], worn: 0, destroyed: 0 }
   expect outlook(0, past, [], today).levels(5).size == days
 }
 
