@@ -313,6 +313,69 @@ test "each denomination's shortages use its own holidays" {
   })
 }
 
+// ## Starting stock
+
+test "starting stock that's worn doesn't count as wear, whenever it's sorted" {
+  sorted_ago = each(99, 50)
+  in_january(() => {
+    staff = scene.start_empty_books()
+    (ann, day) = (staff.ann, days_ago(99))
+    _ = created(scene.add_opening(staff.eve, 1_200_000, day))
+    _ = created(scene.add_opening(staff.eve, 150_000, day, branch_id: 1))
+    stock_id = created(scene.deposit(ann, 200_000, day))
+    _ = created(scene.sort(ann, stock_id, reusable: 0, worn: 200_000, day: days_ago(sorted_ago)))
+    _ = created(scene.destroy(ann, 200_000, days_ago(sorted_ago)))
+    _ = replace_worn(ann, bundles: 1000, day: days_ago(1))
+
+    wanted = Life {
+      days: 1000,
+      source: :measured,
+      days_observed: 100,
+      notes_worn: 100_000,
+      notes_destroyed: 300_000,
+    }
+
+    expect life_and_batches(staff.eve) == (wanted, 774)
+  })
+}
+
+// The books opened 29 days ago, and North has issued 1,000 notes on each day since. It has 5,000
+// left, having sorted one deposit of 30,000. Returns the economist.
+fn a_month_with_one_deposit(deposited_ago: Int, sorted_ago: Int) -> TestClient {
+  staff = scene.start_empty_books()
+  _ = created(scene.add_opening(staff.eve, 1_030_000, days_ago(29)))
+  _ = created(scene.add_opening(staff.eve, 5000, days_ago(29), branch_id: 1))
+  id = created(scene.deposit(staff.ann, 30_000, days_ago(deposited_ago)))
+  _ = created(scene.sort(staff.ann, id, reusable: 30_000, worn: 0, day: days_ago(sorted_ago)))
+  for ago in reverse 0..30 {
+    _ = created(scene.issue(staff.ann, bundles: 10, day: days_ago(ago)))
+  }
+
+  staff.eve
+}
+
+fn north_needs_and_spare(economist: TestClient) -> (Int, Int) {
+  plan = economist.get("/denominations/1/supply-plan?days=90")
+  (plan.int_at("vaults.0.needs"), plan.int_at("vaults.0.spare"))
+}
+
+test "starting stock that's unsorted doesn't hide a shortage, whenever it's sorted" {
+  sorted_ago = each(29, 26)
+  in_january(() => {
+    eve = a_month_with_one_deposit(deposited_ago: 29, sorted_ago)
+    expect shortages(eve) == ["North 2027-01-14"]
+    expect north_needs_and_spare(eve) == (85_000, 0)
+  })
+}
+
+test "a deposit on the day after the opening is ordinary trade" {
+  in_january(() => {
+    eve = a_month_with_one_deposit(deposited_ago: 28, sorted_ago: 26)
+    expect shortages(eve).is_empty()
+    expect north_needs_and_spare(eve) == (0, 4000)
+  })
+}
+
 // ## A plain model of the shortages
 
 data Trade { days_ago: Int, issued: Int = 0, reusable: Int = 0 }
