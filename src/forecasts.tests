@@ -376,6 +376,53 @@ test "a deposit on the day after the opening is ordinary trade" {
   })
 }
 
+// Returns the forecasts of random books whose vaults began with unsorted notes. Unless those are
+// deposited, the reusable ones are opened as ready, and the worn ones are left out of the books.
+fn forecasts_after_starting(seed: u32, is_deposited: Bool) -> List<Text> {
+  var rng = random.new(seed), forecasts = List<Text>()
+  with_server(() => {
+    staff = scene.start_empty_books()
+    (eve, opened_ago) = (staff.eve, [1, 30, 120, 364, 365, 500][rng.below(6)])
+    (opened_on, traded_ago) = (days_ago(opened_ago), rng.below(opened_ago))
+    stocks = List.filled_by(2, _ => (900 * rng.below(3), 700 * rng.below(3) + 1))
+    var circulating = 50_000
+    if is_deposited {
+      circulating += stocks.sum(((reusable, worn)) => reusable + worn)
+
+      // No other opening makes that day's deposits starting stock.
+      expect scene.void(created(scene.add_opening(eve, 5, days_ago(traded_ago)))).status() == 200
+      _ = created(eve.post("/denominations", scene.tens.replace(`value": 10`, `value": 50`)))
+      _ = created(scene.add_opening(eve, 5, days_ago(traded_ago), denomination_id: 2))
+    }
+
+    _ = created(scene.add_opening(eve, circulating, opened_on))
+    for index, cashier in [staff.ann, staff.bo] {
+      (reusable, worn) = stocks[index]
+      sorted_on = days_ago(rng.below(opened_ago + 1))
+      ready = if is_deposited { 5000 } else { 5000 + reusable }
+      _ = created(scene.add_opening(eve, ready, days_ago(traded_ago), branch_id: index + 1))
+      if is_deposited {
+        stock_id = created(scene.deposit(cashier, reusable + worn, opened_on))
+        _ = created(scene.sort(cashier, stock_id, reusable, worn, sorted_on))
+      }
+
+      _ = created(scene.issue(cashier, 1 + rng.below(50), days_ago(rng.below(traded_ago + 1))))
+      id = created(scene.deposit(cashier, 300, days_ago(traded_ago)))
+      _ = created(scene.sort(cashier, id, 100, 200, days_ago(rng.below(traded_ago + 1))))
+    }
+
+    plan = eve.get("/denominations/1/supply-plan?days=365").body
+    forecasts = shortages(eve) + [eve.get("/proposal").json_at("items.0"), plan]
+  })
+
+  forecasts
+}
+
+test "the forecasts are the same whether a vault began with its notes sorted or not" (seed: u32) {
+  set_time_limit(120s)
+  expect forecasts_after_starting(seed, true) == forecasts_after_starting(seed, false)
+}
+
 // ## A plain model of the shortages
 
 data Trade { days_ago: Int, issued: Int = 0, reusable: Int = 0 }
