@@ -26,7 +26,7 @@
 - A movement may be dated from 1900 through today. It's refused with `impossible_history` if it would take its vault's ready or worn notes below zero at the end of any day, so past records are loaded oldest first. The same goes for leaving any day's circulation below zero or over a trillion, though for a cashier that code is `impossible_circulation`.
 - A movement may be recorded however late. Checking one reads every movement since its day while the denomination's other movements wait, which is about 0.4 s for a million.
 - A sorting or an arrival covers the whole of its deposit or shipment, and can't be dated before it. A deposit that turns out short, or has forgeries in it, is voided and recorded again with its true count.
-- A denomination has one opening balance for circulation, and one of ready notes for each vault. They count as printed, and every other movement is added to them, so to load past records, open the books on the day that those begin. Notes that start out unsorted or worn are opened as circulating, and then deposited.
+- A denomination has one opening balance for circulation, and one of ready notes for each vault. They count as printed, and every other movement is added to them, so to load past records, open the books on the day that those begin.
 - A second opening for one place gets `already_opened`, unless the first is void.
 - Only an admin can correct an opening. That voids it and records another for the same denomination, place and day, even if the count is the same. It's refused just when the new count would leave that place below zero at the end of some day, or pass the trillion, with `too_few_notes` or `impossible_history`. An old overdraft in another place, or before the opening's day, doesn't stop it. A void opening gets `already_void`, and any other kind of movement `not_an_opening`.
 - Every printing fills a print order that isn't canceled, and an order's printings can't exceed it. An order's year is from 1900 to 9999.
@@ -45,11 +45,12 @@
 - The reserve is a percentage of the projected peak, which economists set for each denomination.
 - Economists enter each holiday's dates and uplift, for each year. One that isn't entered isn't allowed for.
 - A denomination's history starts at its opening balance of circulation, or else when its notes first circulate.
+- Starting stock goes by the opening of circulation that isn't void, so while there's none, no deposit is starting stock. Its notes count in `notes_destroyed` once they're destroyed.
 - A note counts toward the life on its sorting's day, so a backlog of unsorted deposits makes notes seem to last longer.
 - Where holidays overlap, the highest uplift applies. If every day on record in the last 365 was a holiday, the projection starts from today's circulation without today's uplift, rounded down, for the proposal and the shortages alike.
 - The peak may fall in the rest of this year, and is never less than today's circulation.
 - What's unprinted of an order for next year or any earlier one counts as on order, until it's canceled, since a late printer still owes the notes. So the proposal falls to zero once it has been placed.
-- A vault's rates are taken over all of the last 365 days if it has an issue or a sorting of that denomination, not void, from before them. Otherwise they run from its first. One that has issued nothing in those days is never shown as running short.
+- A vault's rates are taken over all of the last 365 days if it has an issue or a sorting of that denomination, not void, from before them. Otherwise they run from its first. A sorting of starting stock counts as neither. One that has issued nothing in those days is never shown as running short.
 
 ### Schedules and supply plans
 - `PATCH /branches/:id` changes only `transit_days`. An empty patch changes nothing, and a `name` gets 400.

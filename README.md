@@ -18,8 +18,8 @@ Once it's ready, set up a branch and a denomination, issue some notes, and read 
     admin /banks '{"name": "Harbour Bank"}'
     admin /denominations '{"face_value": 20, "bundle_size": 1000,
       "policy": {"batch_size": 250000, "reserve_percent": 10, "assumed_life_days": 1100}}'
-    admin /openings '{"denomination_id": 1, "notes": 5000000}'
-    admin /openings '{"denomination_id": 1, "branch_id": 1, "notes": 400000}'
+    admin /openings '{"denomination_id": 1, "notes": 5000000, "day": "2027-01-01"}'
+    admin /openings '{"denomination_id": 1, "branch_id": 1, "notes": 400000, "day": "2027-01-01"}'
     admin /accounts '{"name": "Ann", "role": "cashier", "branch_id": 1}'
     ann=$(admin /accounts/2/token '{}' | cut -d '"' -f 4)
 
@@ -71,6 +71,12 @@ Bodies are JSON, and `?` marks an optional field. An admin may also do whatever 
 | Anyone | `GET /healthz` | |
 
 `day` is a date such as `2027-03-01`, and defaults to today in UTC. Lists of records take `limit`, and `after` with the last page's `next`. Send an `Idempotency-Key` header with a write to make it safe to retry for a day.
+
+## Entering starting stock
+
+Open each vault with its ready notes. If it also holds unsorted or worn ones, add those to circulation's opening, and have its cashier record them as a deposit, from any bank, dated on the day of that opening. They can be sorted then or at any later time.
+
+Every deposit dated on the day of circulation's opening is starting stock, in any branch. Its sorting moves notes as always, but counts toward neither `notes_worn` nor a vault's rates, nor the day that those run from. So a real deposit on that day is left out too. To have it count, open the books on the day before.
 
 ## How it forecasts
 

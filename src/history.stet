@@ -2,7 +2,7 @@
 import sql { Row }
 import time { Date }
 import server/db { Tx }
-import ./access { Economist }
+import ./access { Economist, Journal }
 import ./books { Count }
 import ./life
 import ./shortage { Turnover }
@@ -10,7 +10,7 @@ import ./shortage { Turnover }
 pub data History {
   first_day: Date,
   circulation: List<Count>,  // at the end of each day from `first_day`, and so far today
-  worn: Count,               // sorted as worn on those days
+  worn: Count,               // sorted as worn on those days, apart from starting stock
   destroyed: Count,
 }
 
@@ -22,6 +22,21 @@ pub fn days_after(day: Date, days: Int) -> Date {
 
 fn window_start(today: Date) -> Date { days_after(today, 1 - life.window_days) }
 
+// The day of circulation's opening balance.
+fn opening_day(edit tx: Tx, journal: sql.Rows<Journal>) -> Date? {
+  tx.one<Date>("""
+    select day from {journal} where kind = 'opening' and status = 'done' and branch_id is null
+    """)
+}
+
+data StockDeposit is Row { deposit_id: Int }
+
+// The deposits that are dated on the opening's day. Their notes were in the vaults already, so
+// sorting them says nothing of how fast notes wear out or come back.
+fn starting_stock(journal: sql.Rows<Journal>, opened_on: Date?) -> sql.Rows<StockDeposit> {
+  "select id as deposit_id from {journal} where kind = 'deposit' and day = {opened_on}"
+}
+
 pub fn read(
   edit tx: Tx,
   economist: Economist,
@@ -32,17 +47,17 @@ pub fn read(
   journal = access.live_journal(economist).where("denomination_id = {denomination_id}")
 
   // Before its opening balance, the journal doesn't know what was circulating.
-  opened_on = tx.one<Date>("""
-    select day from {journal} where kind = 'opening' and status = 'done' and branch_id is null
-    """)
+  opened_on = opening_day(edit tx, journal)
   year_start = window_start(today)
   since = max(year_start, opened_on else year_start)
 
+  stock = starting_stock(journal, opened_on)
   totals = tx.all<DayTotals>("""
     select day, sum(circulation_change)::bigint as circulation_change,
-      coalesce(sum(worn), 0)::bigint as worn,
+      coalesce(sum(worn) filter (where deposit_id is null), 0)::bigint as worn,
       coalesce(sum(notes) filter (where kind = 'destruction'), 0)::bigint as destroyed
-    from {journal} where day >= {since} group by day
+    from {journal} left join {stock} on deposit_id = settles_id
+    where day >= {since} group by day
     """)
   replay(totals, circulating, since, today)
 }
@@ -76,13 +91,17 @@ pub fn turnovers(
   denomination_id: Int,
   today: Date,
 ) -> List<BranchTurnover> {
-  trade = access.live_journal(economist)
-    .where("denomination_id = {denomination_id} and kind in ('issue', 'sorting')")
+  journal = access.live_journal(economist).where("denomination_id = {denomination_id}")
+  stock = starting_stock(journal, opening_day(edit tx, journal))
+  trade = journal.where("""
+    kind in ('issue', 'sorting')
+      and not exists (select from {stock} where deposit_id = movement.settles_id)
+    """)
   year_start = window_start(today)
   tx.all<BranchTurnover>("""
     select branch.id, branch.name, issued, reusable,
       {today}::date + 1 - greatest({year_start}::date,
-        (select min(day) from {trade} where branch_id = totals.branch_id)) as days
+        (select day from {trade} where branch_id = totals.branch_id order by day limit 1)) as days
     from (
       select branch_id,
         coalesce(sum(notes) filter (where kind = 'issue'), 0)::bigint as issued,

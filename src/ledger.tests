@@ -127,7 +127,10 @@ fn life_of(lines: [Line]) -> Life {
   on_record = min((opened else 364) + 1, 365)
   levels = List.filled_by(on_record, days_ago => circulating(lines, days_ago))
   days_observed = (levels.find_last_where(notes => notes > 0) else -1) + 1
-  worn = lines.filter(line => line.days_ago < days_observed).sum(line => line.worn)
+  trade = lines.filter(
+    line => not lines.any(stock => stock.id == line.settles and stock.days_ago == opened)
+  )
+  worn = trade.filter(line => line.days_ago < days_observed).sum(line => line.worn)
   is_measured = days_observed >= 90 and worn > 0
   Life {
     days: if is_measured { max(levels.sum() / worn, 1) } else { 1000 },
@@ -138,9 +141,9 @@ fn life_of(lines: [Line]) -> Life {
   }
 }
 
-// The days fall on both sides of the opening balances, and of the start of the last year.
+// The days fall on and around that of the opening balances, and the start of the last year.
 fn random_line(edit rng: random.Rng, lines: [Line]) -> Line {
-  days_ago = [0, 0, 1, 200, 364, 365, 425][rng.below(7)]
+  days_ago = [0, 0, 1, 200, 364, 365, 424, 425][rng.below(8)]
   sent = lines.filter(line => line.kind is :deposit | :shipment | :printing)
   if rng.below(3) == 0 and rng.choice(sent.last_items(3)) is some(line) {
     settling = Line {

@@ -73,6 +73,13 @@ class World:
             sorted_out = dict(reusable=vault.reusable, worn=2000 - vault.reusable)
             post(cashier, "/sortings", deposit_id=deposit, day=day, **sorted_out)
         self.circulating += vault.issued - 2000
+
+        if starting_stock := rng.choice([0, 0, 900]):  # It's in neither the rates nor their days.
+            deposit = self.post(cashier, "/deposits", bank_id=1, notes=starting_stock, day=on(-100))
+            sorted_out = dict(reusable=starting_stock, worn=0, day=on(rng.randint(-100, 0)))
+            post(cashier, "/sortings", deposit_id=deposit, **sorted_out)
+            vault.ready += starting_stock
+            self.circulating -= starting_stock
         return vault
 
     def await_movement(self, movement, branch, notes, day):
