@@ -3,7 +3,7 @@ import keys
 import tasks
 import server/scenarios { Reply, TestClient, wait }
 import ./books { Vault }
-import ./scene { Staff, correct, created, days_ago, open_for_business, void, with_server }
+import ./scene { Staff, correct, created, days_ago, open_for_business, redate, void, with_server }
 
 with scenarios
 with Keys, keys.KeyChecks = scene.secrets()
@@ -139,6 +139,62 @@ test "an admin corrects mistyped openings that later movements rest on" {
     for client in [eve, ann] { expect correct(live_id, 20_000, client).status() == 403 }
     expect correct(99, 20_000).status() == 404
     expect all_records(eve) == after
+  })
+}
+
+// Returns the life's days, its days observed, its worn and destroyed notes, and the order's
+// batches.
+fn forecast(economist: TestClient) -> List<Int> {
+  proposal = economist.get("/proposal")
+  [
+    "life.days", "life.days_observed", "life.notes_worn", "life.notes_destroyed", "order.batches",
+  ].map(name => proposal.int_at("items.0.{name}"))
+}
+
+// Expects a correction to get that status and code, and to change nothing.
+fn expect_not_redated(id: Int, notes: Int, day: Str, status: Int, code: Str? = none) {
+  before = all_records(scene.admin())
+  reply = redate(id, notes, day)
+  expect reply.status() == status
+  if code is some(wanted) { expect reply.text_at("code") == wanted }
+  expect all_records(scene.admin()) == before
+}
+
+test "an admin corrects the days of openings that later movements rest on" {
+  scene.in_january(() => {
+    Staff { eve, ann, .. } = scene.start_empty_books()
+    mistyped_id = created(scene.add_opening(eve, 1_000_000, days_ago(371)))
+    north_id = created(scene.add_opening(eve, 7000, days_ago(6), branch_id: 1))
+    deposit_id = created(scene.deposit(ann, 7000, days_ago(5)))
+    _ = created(scene.sort(ann, deposit_id, reusable: 0, worn: 7000, day: days_ago(5)))
+    _ = created(scene.destroy(ann, 7000, days_ago(5)))
+    _ = created(scene.issue(ann, bundles: 70, day: days_ago(4)))
+    expect forecast(eve) == [52_141, 365, 7000, 7000, 114]
+
+    expect_not_redated(mistyped_id, 1_000_000, days_ago(4), 409, "impossible_history")
+    for day in [scene.days_ahead(1), "1899-12-31", "2027-02-30"] {
+      expect_not_redated(mistyped_id, 1_000_000, day, 400)
+    }
+
+    corrected = redate(mistyped_id, 1_000_000, days_ago(6))
+    live_id = created(corrected)
+    expect corrected.json_at("movement")
+      == `{"kind":"opening","denomination_id":1,"day":"2027-01-02","notes":1000000}`
+    expect kinds(eve, "status=void") == ["opening"]
+    expect eve.get("/movements?status=void").int_at("items.0.id") == mistyped_id
+    expect forecast(eve) == [1000, 7, 7000, 7000, 824]
+    expect eve.get("/denominations/1/life").text_at("source") == "assumed"
+
+    expect_not_redated(north_id, 7000, days_ago(3), 409, "impossible_history")
+    expect_not_redated(north_id, 6999, days_ago(3), 409, "too_few_notes")
+    expect_not_redated(mistyped_id, 7000, days_ago(6), 409, "already_void")
+    expect_not_redated(deposit_id, 7000, days_ago(6), 409, "not_an_opening")
+    _ = created(redate(north_id, 7500, days_ago(4)))
+    expect figures(eve) == [1_007_500, 1_000_000, 500]
+
+    // This makes the deposit starting stock.
+    _ = created(redate(live_id, 1_000_000, days_ago(5)))
+    expect forecast(eve)[..4] == [1000, 6, 0, 7000]
   })
 }
 

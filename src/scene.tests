@@ -175,6 +175,11 @@ pub fn correct(movement_id: Int, notes: Int, client: TestClient = admin()) -> Re
   client.post("/movements/{movement_id}/correct", json.object().put("notes", notes).finish())
 }
 
+pub fn redate(movement_id: Int, notes: Int, day: Str, client: TestClient = admin()) -> Reply {
+  body = json.object().put("notes", notes).put("day", day)
+  client.post("/movements/{movement_id}/correct", body.finish())
+}
+
 pub fn add_holiday(
   economist: TestClient,
   from: Str,
