@@ -198,23 +198,30 @@ test "an admin corrects the days of openings that later movements rest on" {
   })
 }
 
-// Returns the reports on half a year's trade, from books that were opened with these counts.
-fn reports_after_opening(circulating: Int, ready: Int) -> List<Text> {
+// Returns the reports on half a year's trade, from books that were opened with these counts, and
+// that many days early.
+fn reports_after_opening(circulating: Int, ready: Int, days_early: Int = 0) -> List<Text> {
   var reports = List<Text>()
   with_server(() => {
     staff = scene.start_empty_books()
     (eve, ann, day) = (staff.eve, staff.ann, days_ago(100))
-    _ = created(scene.add_opening(eve, circulating, days_ago(180)))
-    _ = created(scene.add_opening(eve, ready, days_ago(170), branch_id: 1))
+    _ = created(scene.add_opening(eve, circulating, days_ago(180 + days_early)))
+    _ = created(scene.add_opening(eve, ready, days_ago(170 + days_early), branch_id: 1))
     _ = created(scene.issue(ann, bundles: 9, day))
     _ = created(scene.sort(ann, created(scene.deposit(ann, 700, day)), 200, worn: 500, day))
     _ = created(scene.destroy(ann, 500, day))
     _ = created(scene.add_holiday(eve, days_ago(3), scene.days_ahead(3), percent: 10))
-    if circulating != 10_000 { _ = created(correct(1, 10_000)) }
-    if ready != 2000 { _ = created(correct(2, 2000)) }
+    for (id, sent, notes, ago) in [(1, circulating, 10_000, 180), (2, ready, 2000, 170)] {
+      if days_early != 0 {
+        _ = created(redate(id, notes, days_ago(ago)))
+      } else if sent != notes {
+        _ = created(correct(id, notes))
+      }
+    }
 
     paths = [
       "/vaults", "/denominations/1/position", "/denominations/1/life", "/proposal", "/shortages",
+      "/denominations/1/supply-plan",
     ]
     reports = paths.map(path => eve.get(path).body)
   })
@@ -222,9 +229,11 @@ fn reports_after_opening(circulating: Int, ready: Int) -> List<Text> {
   reports
 }
 
-test "after a correction, every report is what the true count would have given" {
+test "after a correction, every report is what the true count and day would have given" {
   (circulating, ready) = each((100_000, 900), (1, 20_000))
-  expect reports_after_opening(circulating, ready) == reports_after_opening(10_000, 2000)
+  days_early = each(0, 365, -80)
+  expect reports_after_opening(circulating, ready, days_early)
+    == reports_after_opening(10_000, 2000)
 }
 
 fn outcome(reply: Reply) -> Text {

@@ -214,26 +214,36 @@ fn expect_figures(staff: Staff, lines: [Line]) {
 }
 
 // Tries the counts on each side of the fewest and the most that an opening could have had, and then
-// an ordinary one.
-fn correct_an_opening(edit rng: random.Rng, edit lines: List<Line>) {
-  opening = copy (rng.choice(lines.filter(line => line.kind == :opening)) else return)
+// an ordinary one. A new day is on or beside some movement's.
+fn correct_an_opening(edit rng: random.Rng, edit lines: List<Line>, is_redated: Bool) {
+  var opening = copy (rng.choice(lines.filter(line => line.kind == :opening)) else return)
   at = lines.find(opening) else panic("it's one of the lines")
-  held = lines.filter(line => line.days_ago <= opening.days_ago).map(line => {
-    if opening.branch == 0 { return circulating(lines, line.days_ago) }
-    stock(lines.filter(other => other.days_ago >= line.days_ago), opening.branch)[1]
+  if is_redated {
+    opening.days_ago = max(lines[rng.below(lines.size)].days_ago + rng.below(3) - 1, 0)
+  }
+
+  var amended = copy lines
+  amended[at] = opening
+  held = amended.filter(line => line.days_ago <= opening.days_ago).map(line => {
+    if opening.branch == 0 { return circulating(amended, line.days_ago) }
+    stock(amended.filter(other => other.days_ago >= line.days_ago), opening.branch)[1]
   })
 
   fewest = opening.notes - (held.min() else panic("its own day is one of those"))
   most = opening.notes + books.max_notes - printed(lines)
   for notes in [fewest - 1, fewest, most + 1, most, fewest + [0, 2000, 10_000][rng.below(3)]] {
-    var amended = copy lines
     amended[at].notes = notes
-    reply = scene.correct(lines[at].id, notes)
+    reply = if is_redated {
+      scene.redate(lines[at].id, notes, scene.days_ago(opening.days_ago))
+    } else {
+      scene.correct(lines[at].id, notes)
+    }
+
     if not (1 <= notes <= books.max_notes) {
       expect reply.status() == 400
     } else if makes_sense(amended) {
       amended[at].id = created(reply)
-      lines = amended
+      lines = copy amended
     } else {
       expect reply.status() == 409
     }
@@ -273,7 +283,10 @@ test "the server takes just the movements, voids and corrections that a plain jo
         record_a_line(edit rng, staff, edit lines)
       }
 
-      if step % 10 == 5 { correct_an_opening(edit rng, edit lines) }
+      if step % 10 is 5 | 9 {
+        correct_an_opening(edit rng, edit lines, is_redated: step % 10 == 9)
+      }
+
       if step % 10 == 0 { expect_figures(staff, lines) }
     }
   })
