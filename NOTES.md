@@ -11,7 +11,7 @@
 5. The proposed order covers the projected peak plus the reserve, in the fewest whole printing batches that do.
 6. A cashier moves and sees only their own branch's notes. A refusal gives them no figure but their own vault's, and reads the same whichever day's circulation it's about.
 7. Once a token's revocation or replacement has been answered, nothing is saved under it.
-8. After an opening is corrected, every figure is what it would be had the true count been entered at first, and the journal still shows both openings.
+8. After an opening's count or day is corrected, every figure is what it would be had it been entered so at first, and the journal still shows both openings.
 9. A refused correction changes nothing, and nobody ever sees the books with both openings counted, or neither.
 10. A supply plan ships only ready notes, and never leaves a sender short on a day that it covers. If its shipments are recorded today, all are accepted, and the same request then proposes no more.
 11. An uncanceled order's notes are exactly its printed, outstanding and unscheduled ones, even while printings or voids are being recorded.
@@ -28,7 +28,7 @@
 - A sorting or an arrival covers the whole of its deposit or shipment, and can't be dated before it. A deposit that turns out short, or has forgeries in it, is voided and recorded again with its true count.
 - A denomination has one opening balance for circulation, and one of ready notes for each vault. They count as printed, and every other movement is added to them, so to load past records, open the books on the day that those begin.
 - A second opening for one place gets `already_opened`, unless the first is void.
-- Only an admin can correct an opening. That voids it and records another for the same denomination, place and day, even if the count is the same. It's refused just when the new count would leave that place below zero at the end of some day, or pass the trillion, with `too_few_notes` or `impossible_history`. An old overdraft in another place, or before the opening's day, doesn't stop it. A void opening gets `already_void`, and any other kind of movement `not_an_opening`.
+- Only an admin can correct an opening. That voids it and records another for the same denomination and place, even if the count and the day are the same, and changes no other movement. A day that no opening could have gets 400, before any other refusal but the caller's. Otherwise it's refused just when the outcome would leave that place below zero at the end of some day from the earlier of the two openings', or pass the trillion, with `too_few_notes` or `impossible_history`. An old overdraft in another place, or before both days, doesn't stop it. A void opening gets `already_void`, and any other kind of movement `not_an_opening`.
 - Every printing fills a print order that isn't canceled, and an order's printings can't exceed it. An order's year is from 1900 to 9999.
 - A void movement stays in the journal, and counts in no figure. A void is refused if the place that received the notes has had too few on any day since, or if a sorting or an arrival rests on the movement.
 - A denomination's books hold up to a trillion notes, counting those destroyed. Percentages have one decimal place and go up to 500, and only growth can be negative, down to -50.
@@ -45,7 +45,7 @@
 - The reserve is a percentage of the projected peak, which economists set for each denomination.
 - Economists enter each holiday's dates and uplift, for each year. One that isn't entered isn't allowed for.
 - A denomination's history starts at its opening balance of circulation, or else when its notes first circulate.
-- Starting stock goes by the opening of circulation that isn't void, so while there's none, no deposit is starting stock. Its notes count in `notes_destroyed` once they're destroyed.
+- Starting stock goes by the opening of circulation that isn't void, so correcting its day changes which deposits those are, and while there's no such opening, none is. Its notes count in `notes_destroyed` once they're destroyed.
 - A note counts toward the life on its sorting's day, so a backlog of unsorted deposits makes notes seem to last longer.
 - Where holidays overlap, the highest uplift applies. If every day on record in the last 365 was a holiday, the projection starts from today's circulation without today's uplift, rounded down, for the proposal and the shortages alike.
 - The peak may fall in the rest of this year, and is never less than today's circulation.

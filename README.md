@@ -64,13 +64,13 @@ Bodies are JSON, and `?` marks an optional field. An admin may also do whatever 
 | | `PATCH /branches/:id` | `transit_days`, how long notes take to reach it. That's 1 to 60, and starts at 2 |
 | | `POST /accounts` | `name`, `role` (`cashier`, `economist` or `admin`), and a cashier's `branch_id` |
 | | `GET /accounts`, `POST` or `DELETE /accounts/:id/token` | Account 1's token is `ADMIN_TOKEN`, so only that setting can change it |
-| | `POST /movements/:id/correct` | `notes`, the true count of an opening. In one step, this voids it and records another for the same place and day |
+| | `POST /movements/:id/correct` | `notes` and `day?`, an opening's true count and day. In one step, this voids it and records another for the same place. Without a `day`, it keeps its own |
 | Admin or cashier | `POST /movements/:id/void` | Undoes a mistake. A cashier may void what their branch's cashiers recorded today in UTC, or an unsorted deposit there of any age. An admin has no such limits |
 | Any account | `GET /branches`, `/banks`, `/denominations`, `/vaults` | |
 | | `GET /movements` | Newest first. Filter by `denomination_id`, `branch_id`, `bank_id`, `kind` or `status`. `?status=pending` is what's still to be sorted or received |
 | Anyone | `GET /healthz` | |
 
-`day` is a date such as `2027-03-01`, and defaults to today in UTC. Lists of records take `limit`, and `after` with the last page's `next`. Send an `Idempotency-Key` header with a write to make it safe to retry for a day.
+`day` is a date such as `2027-03-01`, and except in a correction it defaults to today in UTC. Lists of records take `limit`, and `after` with the last page's `next`. Send an `Idempotency-Key` header with a write to make it safe to retry for a day.
 
 ## Entering starting stock
 

@@ -192,3 +192,13 @@ test "an old overdraft only stops a correction whose count leaves it there" {
     _ = created(scene.correct(1, notes: 2300))
   })
 }
+
+test "an opening that's moved is judged from the earlier of its days, old overdrafts and all" {
+  test_db.run(main.main, Migrations.steps, inserts: [overdrawn_in_january], () => {
+    expect scene.redate(1, 2000, "2027-02-02").contains("leave -500 ready notes")
+
+    // The earlier day makes good the overdraft.
+    id = created(scene.redate(1, 500, "2027-01-01"))
+    expect scene.redate(id, 2000, "2027-01-02").contains("leave -500 ready notes")
+  })
+}

@@ -1,5 +1,6 @@
 // Looking through the movements that have been recorded, and voiding or correcting mistakes.
 import json { Json }
+import time { Date }
 import server/db { Page, Tx }
 import server/http { Created }
 import server/verbs { Verbs }
@@ -38,8 +39,10 @@ fn list(viewer: Viewer, filter: Filter, paging: Paging) -> Page<Entry> {
 
 fn void_movement(voider: Voider, edit tx: Tx, id: Int) -> Entry { ledger.void(edit tx, voider, id) }
 
-data Correction is Json { notes: Quantity }
+// Without a day, the opening keeps its own.
+data Correction is Json { notes: Quantity, day: Date? }
 
 fn correct_opening(admin: Admin, edit tx: Tx, id: Int, correction: Correction) -> Created<Entry> {
-  Created(ledger.correct(edit tx, admin, id, correction.notes))
+  if correction.day is some(day) { wire.check_movement_day(day) }
+  Created(ledger.correct(edit tx, admin, id, correction.notes, correction.day))
 }

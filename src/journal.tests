@@ -206,7 +206,7 @@ fn reports_after_opening(circulating: Int, ready: Int, days_early: Int = 0) -> L
     staff = scene.start_empty_books()
     (eve, ann, day) = (staff.eve, staff.ann, days_ago(100))
     _ = created(scene.add_opening(eve, circulating, days_ago(180 + days_early)))
-    _ = created(scene.add_opening(eve, ready, days_ago(170 + days_early), branch_id: 1))
+    _ = created(scene.add_opening(eve, ready, days_ago(max(170 + days_early, 100)), branch_id: 1))
     _ = created(scene.issue(ann, bundles: 9, day))
     _ = created(scene.sort(ann, created(scene.deposit(ann, 700, day)), 200, worn: 500, day))
     _ = created(scene.destroy(ann, 500, day))

@@ -87,6 +87,15 @@ fn extremes_since(edit tx: Tx, movement: Movement, circulating: Count) -> Extrem
     """))
 }
 
+// What a movement adds to its own vault's ready notes.
+const ready_change: Sql = """
+  case
+    when kind in ('opening', 'arrival') then notes
+    when kind = 'sorting' then notes - worn
+    when kind in ('issue', 'shipment') then -notes
+    else 0 end
+  """
+
 fn lows_since(edit tx: Tx, movement: Movement, now: Books) -> Lows {
   branch_id = movement.own_branch() else return Lows { ready: 0, worn: 0 }
   vault = now.vault(branch_id)
@@ -99,11 +108,7 @@ fn lows_since(edit tx: Tx, movement: Movement, now: Books) -> Lows {
       least(min(worn), {vault.worn})::bigint as worn
     from (
       select
-        {vault.ready} - sum(sum(case
-          when kind in ('opening', 'arrival') then notes
-          when kind = 'sorting' then notes - worn
-          when kind in ('issue', 'shipment') then -notes
-          else 0 end)) over (order by day desc) as ready,
+        {vault.ready} - sum(sum({ready_change})) over (order by day desc) as ready,
         {vault.worn} - sum(sum(case
           when kind = 'sorting' then worn
           when kind = 'destruction' then -notes
@@ -112,6 +117,34 @@ fn lows_since(edit tx: Tx, movement: Movement, now: Books) -> Lows {
       where denomination_id = {movement.denomination_id} and day > {movement.day}
         and coalesce(from_branch_id, branch_id) = {branch_id} and status <> 'void'
       group by day) days
+    """))
+}
+
+// What an opening's place held at the end of each day that only one of it and an opening on `day`
+// would count on. Returns none if their days are the same.
+fn held_between(edit tx: Tx, opening: Movement, day: Date, now: Books) -> Extremes? {
+  if day == opening.day { return none }
+
+  (earlier, later) = (min(day, opening.day), max(day, opening.day))
+  branch_id = opening.branch_id
+
+  // The row that changes nothing gives the later day a figure, even if it has no movement.
+  row.required(tx.one<Extremes>("""
+    select min(at_start)::bigint as lowest, max(at_start)::bigint as highest
+    from (
+      select day, {now.held(opening.opened_place())} - sum(sum(change)) over (order by day desc)
+        as at_start
+      from (
+        select day, case
+          when {branch_id}::bigint is null then circulation_change
+          when coalesce(from_branch_id, branch_id) = {branch_id} then {ready_change}
+          else 0 end as change
+        from {access.journal_for_ledger()}
+        where denomination_id = {opening.denomination_id} and day > {earlier} and status <> 'void'
+        union all select {later}::date, 0) changes
+      group by day) days
+    where day <= {later}
+    having min(at_start) is not null and max(at_start) is not null
     """))
 }
 
@@ -291,9 +324,9 @@ pub fn void(edit tx: Tx, voider: Voider, id: Int) -> Entry {
   mark_void(edit tx, voider.id, id)
 }
 
-// Voids an opening, and returns another that has the true count. The books go straight from the one
-// count to the other, so nothing between them is judged or saved.
-pub fn correct(edit tx: Tx, admin: Admin, id: Int, notes: Quantity) -> Entry {
+// Voids an opening, and returns another that has the true count and day. The books go straight from
+// the one to the other, so nothing between them is judged or saved.
+pub fn correct(edit tx: Tx, admin: Admin, id: Int, notes: Quantity, new_day: Date?) -> Entry {
   opening = read_entry(edit tx, id).movement
   if opening.kind != :opening {
     fail error.conflict("Only an opening balance can be corrected.", code: "not_an_opening")
@@ -304,12 +337,17 @@ pub fn correct(edit tx: Tx, admin: Admin, id: Int, notes: Quantity) -> Entry {
   // Its status may have changed during the wait for the lock.
   if read_entry(edit tx, id).status == :void { fail Obstacle.already_void.error() }
 
-  since = read_since(edit tx, opening, before)
-  after = refusals.correct(opening, notes, before, since) catch refusal { fail refusal.in_full() }
+  day = new_day else opening.day
+  since = read_since(edit tx, Movement { ..opening, day: max(day, opening.day) }, before)
+  between = held_between(edit tx, opening, day, before)
+  after = refusals.correct(opening, notes, day, before, since, between) catch refusal {
+    fail refusal.in_full()
+  }
+
   save_books(edit tx, opening.denomination_id, before, after)
 
   _ = mark_void(edit tx, admin.id, id)
-  add_entry(edit tx, admin.id, Movement { ..opening, notes })
+  add_entry(edit tx, admin.id, Movement { ..opening, notes, day })
 }
 
 fn mark_void(edit tx: Tx, account_id: Int, id: Int) -> Entry {

@@ -72,6 +72,11 @@ pub fn Movement.circulation_change(self) -> Int {
 // The only vault whose ready or worn notes this can change.
 pub fn Movement.own_branch(self) -> Int? { @from_branch_id else @branch_id }
 
+// Where an opening's notes are.
+pub fn Movement.opened_place(self) -> Place {
+  if @branch_id is some(branch) { :ready(branch) } else { :circulation }
+}
+
 // Where the notes come from. Like the other specs here, it's written without `transfers`, so that a
 // slip there can't change the claims too.
 pub spec fn Movement.source(self) -> Place {

@@ -1,19 +1,20 @@
 // Whether the books allow a movement, a void or a correction, and how much a refusal tells.
 import error
 import sql { Row }
+import time { Date }
 import ./books { Books, Count, Place, Quantity, TooFew, Transfer }
 import ./movement { Movement }
 
-// The fewest and the most notes that have circulated since the end of a movement's day, going by
-// the end of each day and by now.
+// The fewest and the most notes that a place has held at the end of some days.
 pub data Extremes { lowest: Int, highest: Int } where lowest <= highest
 pub Extremes is Row
 
-// The fewest notes that the movement's own vault has held over the same time. Its other places need
-// no figure, since a sorting or an arrival can't be dated before what it settles.
+// The fewest notes that a movement's own vault has held. Its other places need no figure, since a
+// sorting or an arrival can't be dated before what it settles.
 pub data Lows { ready: Int, worn: Int }
 pub Lows is Row
 
+// These go by the end of each day from a movement's, and by now.
 pub data Since { circulation: Extremes, vault: Lows }
 
 // Each Int is how many notes that place would be left with on an earlier day.
@@ -84,46 +85,79 @@ pub fn undo(movement: Movement, before: Books, since: Since) -> Books {
   after
 }
 
-// Gives an opening the count `notes`. Only the difference moves, since later movements may rest on
-// the others.
-pub fn correct(opening: Movement, notes: Quantity, before: Books, since: Since) -> Books {
-  proved require opening.kind == :opening
+// What an opening's place gains on the day `on`, if the opening has that count and day instead.
+spec fn gained_on(on: Date, opening: Movement, notes: Int, day: Date) -> Int {
+  (if day <= on { notes } else { 0 }) - (if opening.day <= on { opening.notes } else { 0 })
+}
+
+// Gives an opening another count and day. Only the difference in notes moves, since later movements
+// may rest on the others. `since` runs from the later of its two days, and `between` is what its
+// place held from the earlier until then.
+pub fn correct(
+  opening: Movement,
+  notes: Quantity,
+  day: Date,
+  before: Books,
+  since: Since,
+  between: Extremes?,
+) -> Books {
+  proved require opening.kind == :opening and (between is none) == (day == opening.day)
 
   spec gained = notes - opening.notes
+  spec gained_between = gained_on(min(day, opening.day), opening, notes, day)
   claim succeeds
     == (before.printed + gained <= books.max_notes
       and if opening.branch_id is some(branch) {
         min(before.vault(branch).ready, since.vault.ready) + gained >= 0
       } else {
         before.circulating + gained >= 0 and stays_possible(since.circulation, gained)
+      }
+      and if between is some(held) {
+        held.lowest + gained_between >= 0
+          and (opening.branch_id is not none or stays_possible(held, gained_between))
       })
+
+  // Moving it leaves no day between the two with fewer than no notes.
+  claim every on: Date {
+    if succeeds and between is some(held) and min(day, opening.day) <= on < max(day, opening.day) {
+      held.lowest + gained_on(on, opening, notes, day) >= 0
+    }
+  }
 
   // Each place changes by just the difference that the true count would have made at first.
   claim every first: Books {
     every place: Place {
       if succeeds
           and opening.applied_to(first) returns mistyped
-          and (Movement { ..opening, notes }).applied_to(first) returns intended {
+          and (Movement { ..opening, notes, day }).applied_to(first) returns intended {
         result.held(place) - before.held(place) == intended.held(place) - mistyped.held(place)
       }
     }
   }
 
   change = notes - opening.notes
-  opened: Place = if opening.branch_id is some(branch) { :ready(branch) } else { :circulation }
+  opened = opening.opened_place()
   difference = Transfer { from: :press, to: opened, notes: change.abs() }
   var after = copy before
   after.apply(if change < 0 { difference.reversed() } else { difference }) catch too_few {
     fail Refusal.too_few(too_few)
   }
 
+  // Between the two days, only the earlier opening counts.
+  change_between: Int = if day < opening.day { notes } else { -opening.notes }
   if opened == :circulation {
     check_history(since.circulation, change)
-  } else if since.vault.ready + change < 0 {
-    fail Refusal.ready_overdrawn(since.vault.ready + change)
+    if between is some(held) { check_history(held, change_between) }
+  } else {
+    check_ready(since.vault.ready + change)
+    if between is some(held) { check_ready(held.lowest + change_between) }
   }
 
   after
+}
+
+fn check_ready(lowest: Int) {
+  if lowest < 0 { fail Refusal.ready_overdrawn(lowest) }
 }
 
 spec fn had_enough(movement: Movement, lows: Lows) -> Bool {

@@ -25,10 +25,14 @@ pub fn check_day(day: Date) {
 }
 
 // A movement may be recorded late, but not early.
-pub fn day_or_today(sent: Date?) -> Date {
-  day = sent else return today()
+pub fn check_movement_day(day: Date) {
   if day > today() { fail error.bad_request("That day hasn't come yet.") }
   check_day(day)
+}
+
+pub fn day_or_today(sent: Date?) -> Date {
+  day = sent else return today()
+  check_movement_day(day)
   day
 }
 

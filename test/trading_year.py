@@ -130,6 +130,8 @@ def check_the_largest_figures():
     opening = post(ADMIN, "/openings", denomination_id=largest, notes=MAX_NOTES, day="1900-01-01")
     for notes in [MAX_NOTES, 1, MAX_NOTES]:
         opening = post(ADMIN, f"/movements/{opening}/correct", notes=notes)
+    for day in [utc_today(), "1900-01-01"]:
+        opening = post(ADMIN, f"/movements/{opening}/correct", notes=MAX_NOTES, day=day)
     post(ADMIN, "/print-orders", denomination_id=largest, year=1900, batches=MAX_NOTES)
     always = dict(first_day="1900-01-01", last_day="9999-12-31")
     post(ADMIN, "/holidays", name="x" * 100, uplift_percent=500, **always)
