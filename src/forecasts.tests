@@ -313,6 +313,58 @@ test "each denomination's shortages use its own holidays" {
   })
 }
 
+// ## Holidays that have just ended
+
+// 10,000 notes were circulating until 20 days ago, when a 20% holiday began and North issued all
+// that it had. The next holiday starts 340 days ahead.
+fn after_a_holiday(bundles: Int, ended_ago: Int, next_percent: Int) -> scene.Staff {
+  staff = scene.start_empty_books()
+  _ = created(scene.add_opening(staff.eve, 10_000, days_ago(50)))
+  _ = created(scene.add_opening(staff.eve, bundles * 100, days_ago(50), branch_id: 1))
+  _ = created(scene.issue(staff.ann, bundles, days_ago(20)))
+  _ = created(scene.add_holiday(staff.eve, days_ago(20), days_ago(ended_ago), percent: 20))
+  _ = created(scene.add_holiday(staff.eve, days_ahead(340), days_ahead(350), next_percent))
+  staff
+}
+
+fn peak_and_batches(economist: TestClient) -> (Int, Int) {
+  proposal = economist.get("/proposal")
+  (proposal.int_at("items.0.order.needed.peak"), proposal.int_at("items.0.order.batches"))
+}
+
+test "a holiday's notes aren't taken for growth until they've stayed out for 14 days after it" {
+  ended_ago = each(0, 1, 14, 15)
+  in_january(() => {
+    eve = after_a_holiday(bundles: 20, ended_ago, next_percent: 20).eve
+    expect peak_and_batches(eve) == if ended_ago <= 14 { (12_000, 9) } else { (14_400, 13) }
+  })
+}
+
+test "a holiday that has just ended accounts for no more than its uplift, even once notes return" {
+  in_january(() => {
+    staff = after_a_holiday(bundles: 32, ended_ago: 1, next_percent: 50)
+    expect peak_and_batches(staff.eve) == (16_500, 13)
+
+    id = created(scene.deposit(staff.ann, 3200, days_ago(0)))
+    _ = created(scene.sort(staff.ann, id, reusable: 3200, worn: 0, day: days_ago(0)))
+    expect peak_and_batches(staff.eve) == (15_000, 11)
+  })
+}
+
+// North has 1,000 ready and pays out 2,000 in 21 days, so it's short on day 11. A holiday on day 5
+// draws out 2,400 more, but only if the last one's notes are taken for growth.
+test "the shortages and the plan don't count a holiday twice just after it ends" {
+  ended_ago = each(1, 14, 15)
+  in_january(() => {
+    staff = after_a_holiday(bundles: 20, ended_ago, next_percent: 20)
+    _ = created(scene.correct(2, notes: 3000))
+    _ = created(scene.add_holiday(staff.eve, days_ahead(5), days_ahead(5), percent: 20))
+    (day, needs) = if ended_ago <= 14 { (days_ahead(11), 0) } else { (days_ahead(5), 1900) }
+    expect shortages(staff.eve) == ["North {day}"]
+    expect staff.eve.get("/denominations/1/supply-plan?days=10").int_at("vaults.0.needs") == needs
+  })
+}
+
 // ## Starting stock
 
 test "starting stock that's worn doesn't count as wear, whenever it's sorted" {
