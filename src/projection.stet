@@ -51,11 +51,17 @@ pub fn outlook(circulating: Count, past: History, seasons: [Season], today: Date
   claim (result.baseline + 1) * (1000 + result.uplifts[0].units) > circulating * 1000
 
   // No uplift is counted twice. Today is only projected above what's out if that starts from the
-  // count of a day that wasn't a holiday.
-  claim level(result.baseline, 0, 0, result.uplifts[0]) <= circulating
-    or any index, notes in past.circulation {
-      notes == result.baseline and not was_holiday(past, index, seasons)
+  // count of an ordinary day. Otherwise the baseline has none of a recent holiday's notes.
+  spec is_counted = any index, notes in past.circulation {
+    notes == result.baseline and not was_holiday(past, index, seasons)
+  }
+
+  claim is_counted or level(result.baseline, 0, 0, result.uplifts[0]) <= circulating
+  claim is_counted or every season in seasons {
+    if season.may_have_notes_out(today) {
+      result.baseline * (1000 + season.uplift_percent.units) <= circulating * 1000
     }
+  }
 
   // The baseline is the latest ordinary day's circulation, if there is one, raised no further than
   // to today's without its holiday.
@@ -84,9 +90,13 @@ pub fn outlook(circulating: Count, past: History, seasons: [Season], today: Date
   }
 }
 
+spec fn Season.may_have_notes_out(self, day: Date) -> Bool {
+  @first_day <= day and days_between(@last_day, day) <= 14
+}
+
 spec fn was_holiday(past: History, index: Int, seasons: [Season]) -> Bool {
   day = time.date_of_epoch_day(time.epoch_day(past.first_day) + index)
-  any season in seasons { season.first_day <= day <= season.last_day }
+  any season in seasons { season.may_have_notes_out(day) }
 }
 
 // Projecting from the middle of a holiday would count its peak twice.
