@@ -47,7 +47,7 @@
 - A denomination's history starts at its opening balance of circulation, or else when its notes first circulate.
 - Starting stock goes by the opening of circulation that isn't void, so correcting its day changes which deposits those are, and while there's no such opening, none is. Its notes count in `notes_destroyed` once they're destroyed.
 - A note counts toward the life on its sorting's day, so a backlog of unsorted deposits makes notes seem to last longer.
-- Where holidays overlap, the highest uplift applies. If every day on record in the last 365 was a holiday, the projection starts from today's circulation without today's uplift, rounded down, for the proposal and the shortages alike.
+- Where holidays overlap, the highest uplift applies. In finding where the projection starts, that includes the 14 days after each. If every day on record in the last 365 was a holiday or one of those, it starts from today's circulation without that uplift, rounded down, for the proposal, the shortages and the plan alike.
 - The peak may fall in the rest of this year, and is never less than today's circulation.
 - What's unprinted of an order for next year or any earlier one counts as on order, until it's canceled, since a late printer still owes the notes. So the proposal falls to zero once it has been placed.
 - A vault's rates are taken over all of the last 365 days if it has an issue or a sorting of that denomination, not void, from before them. Otherwise they run from its first. A sorting of starting stock counts as neither. One that has issued nothing in those days is never shown as running short.

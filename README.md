@@ -82,6 +82,7 @@ Every deposit dated on the day of circulation's opening is starting stock, in an
 
 - **Life** is the average circulation divided by the notes sorted as worn per day, over the last 365 days. With under 90 days on record, or none worn, it's the policy's `assumed_life_days`. It shows that count as `notes_worn`. It also shows `notes_destroyed`, which makes no difference to it.
 - **Circulation** is projected for each day through 31 December of next year. It starts from the latest day that wasn't a holiday, or from today's circulation without its holiday's uplift if that's more, or if every day on record was a holiday. It grows in a straight line at the policy's rate, and rises by each holiday's uplift while that lasts.
+  - In finding where it starts, and only there, the 14 days after a holiday count as days of that holiday, since its notes may still be out. Notes that stay out longer are taken for growth. Books that are opened in those 14 days may start low, as the uplift is taken off even if its notes are back.
 - **The order** is the peak, plus the reserve, plus the notes that will wear out by the end of next year, less those that are circulating, ready, in transit or already on order. It's rounded up to whole batches.
 - **A vault runs short** on the first day that its ready notes can't meet demand, if nothing reaches it. It goes on issuing notes, and sorting out reusable ones, at its rates of the last year, and meets a share of each holiday in proportion to what it has issued. A new vault's rates run from its first issue or sorting. An older one's are spread over all 365 days, however quiet, so a vault that reopens is warned of late.
 

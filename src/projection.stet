@@ -9,21 +9,32 @@ import ./policy { Growth, Margin }
 pub data Season { first_day: Date, last_day: Date, uplift_percent: Margin }
 pub Season is Row
 
-fn Season.covers(self, day: Date) -> Bool { @first_day <= day <= @last_day }
+// A holiday's notes may take this many days after it to come back.
+const days_to_return = 14
 
-// Where seasons overlap, the highest applies.
-fn uplift_on(seasons: [Season], day: Date) -> Margin {
+fn Season.covers(self, day: Date, extra_days: Size) -> Bool {
+  @first_day <= day and day.day_number() - @last_day.day_number() <= extra_days
+}
+
+// Where seasons overlap, the highest applies. Each is taken to last `extra_days` longer.
+fn uplift_on(seasons: [Season], day: Date, extra_days: Size = 0) -> Margin {
   claim every season in seasons {
-    if season.first_day <= day <= season.last_day { result >= season.uplift_percent }
+    if season.first_day <= day and days_between(season.last_day, day) <= extra_days {
+      result >= season.uplift_percent
+    }
   }
 
   claim result == 0 or any season in seasons {
-    season.first_day <= day <= season.last_day and result == season.uplift_percent
+    season.first_day <= day
+      and days_between(season.last_day, day) <= extra_days
+      and result == season.uplift_percent
   }
 
   var highest: Margin = 0
   for season in seasons {
-    if season.covers(day) and season.uplift_percent > highest { highest = season.uplift_percent }
+    if season.covers(day, extra_days) and season.uplift_percent > highest {
+      highest = season.uplift_percent
+    }
   }
 
   highest
@@ -47,8 +58,9 @@ pub spec fn is_planned_for(day: Date, today: Date) -> Bool {
 pub fn outlook(circulating: Count, past: History, seasons: [Season], today: Date) -> Outlook {
   claim result.circulating == circulating
 
-  // No more notes are expected back than today's holiday accounts for, to the nearest note.
-  claim (result.baseline + 1) * (1000 + result.uplifts[0].units) > circulating * 1000
+  // No more notes are expected back than a recent holiday accounts for, to the nearest note.
+  spec recent = uplift_on(seasons, today, extra_days: 14)
+  claim (result.baseline + 1) * (1000 + recent.units) > circulating * 1000
 
   // No uplift is counted twice. Today is only projected above what's out if that starts from the
   // count of an ordinary day. Otherwise the baseline has none of a recent holiday's notes.
@@ -64,11 +76,10 @@ pub fn outlook(circulating: Count, past: History, seasons: [Season], today: Date
   }
 
   // The baseline is the latest ordinary day's circulation, if there is one, raised no further than
-  // to today's without its holiday.
+  // to today's without that holiday.
   spec ordinary = last_ordinary_level(past, seasons) else 0
   claim result.baseline >= ordinary
-  claim result.baseline == ordinary
-    or result.baseline * (1000 + result.uplifts[0].units) <= circulating * 1000
+  claim result.baseline == ordinary or result.baseline * (1000 + recent.units) <= circulating * 1000
 
   // It has just the days from today through the end of next year, each with its own uplift.
   claim every day: Date {
@@ -82,7 +93,8 @@ pub fn outlook(circulating: Count, past: History, seasons: [Season], today: Date
   }
 
   last_day = Date { year: today.year + 1, month: 12, day: 31 }
-  without_holiday = circulating * policy.whole / (policy.whole + uplift_on(seasons, today).units)
+  still_out = uplift_on(seasons, today, days_to_return)
+  without_holiday = circulating * policy.whole / (policy.whole + still_out.units)
   Outlook {
     circulating,
     baseline: max(last_ordinary_level(past, seasons) else without_holiday, without_holiday),
@@ -99,7 +111,7 @@ spec fn was_holiday(past: History, index: Int, seasons: [Season]) -> Bool {
   any season in seasons { season.may_have_notes_out(day) }
 }
 
-// Projecting from the middle of a holiday would count its peak twice.
+// Projecting from a holiday, or from the days just after it, would count its peak twice.
 fn last_ordinary_level(past: History, seasons: [Season]) -> Count? {
   spec days = past.circulation.size
   claim (result is none) == every index in 0..days { was_holiday(past, index, seasons) }
@@ -112,7 +124,7 @@ fn last_ordinary_level(past: History, seasons: [Season]) -> Count? {
 
   for index, level in reverse past.circulation {
     day = days_after(past.first_day, index)
-    if not seasons.any(season => season.covers(day)) { return level }
+    if not seasons.any(season => season.covers(day, days_to_return)) { return level }
   }
 
   none

@@ -35,9 +35,18 @@ test "a holiday that's under way isn't counted twice, or below what's out" {
 test "with no ordinary day on record, the baseline is today's circulation without its uplift" {
   expect outlook_with([season("2000-01-01", "9999-12-31", 20)]).baseline == 1083
 
-  // A higher holiday that ended yesterday takes nothing off.
-  seasons = [season("2027-12-19", "2027-12-20", 50), season("2027-12-21", "2027-12-21", 10)]
-  expect outlook_with(seasons).baseline == 1181
+  // A higher holiday applies until 14 days after it, and then takes nothing off.
+  (last_day, baseline) = each(("2027-12-20", 866), ("2027-12-07", 866), ("2027-12-06", 1181))
+  seasons = [season("2027-12-01", last_day, 50), season("2027-12-21", "2027-12-21", 10)]
+  expect outlook_with(seasons).baseline == baseline
+}
+
+test "the 14 days after a holiday move where the projection starts, but get no uplift" {
+  expect outlook_with([season("2027-12-20", "2027-12-20", 50)]).levels(0)[..3] == [1300, 1000, 1000]
+
+  // An ordinary day is the 15th after one holiday, and before the next.
+  seasons = [season("2027-12-01", "2027-12-05", 50), season("2027-12-21", "2027-12-21", 50)]
+  expect outlook_with(seasons).baseline == 1100
 }
 
 test "the outlook runs through the end of next year" {
@@ -50,7 +59,7 @@ test "a holiday on the last day of next year counts, and one that's later or ove
   levels = outlook_with([
     season("2029-01-01", "9999-12-31", 90),
     season("2028-12-31", "2028-12-31", 10),
-    season("1900-01-01", "2027-12-18", 90),
+    season("1900-01-01", "2027-12-06", 90),
   ]).levels(0)
 
   expect levels.last() == 1430 and levels.count(notes => notes != 1300) == 1
