@@ -1,13 +1,13 @@
 # Notes
 
 ## Open questions
-- Should a cashier be able to void a shipment that another branch sent them? `GET /movements` shows it to them, so the ticket "Let cashiers void their own slips" would allow that. But it would make notes ready in the sender's vault, with nobody there having seen them come back, which rule 6 forbids. So it gets 403, and is left to the sender's cashiers or an admin.
+None.
 
 ## Rules that must always hold
 1. For each denomination, the notes printed equal those in vaults, in transit, in circulation and destroyed, exactly.
 2. Unsorted deposits never count as ready to issue, and nor do worn notes or notes in transit.
 3. No place gives up more notes than it holds, or than it held on the movement's day or any since.
-4. Nothing is counted twice: a deposit is sorted once, a shipment arrives once, and a retry under the same idempotency key is recorded once.
+4. Nothing is counted twice: a deposit is sorted once, a shipment arrives once, and a retry under the same idempotency key is recorded once. The one exception is asking for a token, which ignores any key: each request makes a new token and ends the last.
 5. The proposed order covers the projected peak plus the reserve, in the fewest whole printing batches that do.
 6. A cashier moves and sees only their own branch's notes. A refusal gives them no figure but their own vault's, and reads the same whichever day's circulation it's about.
 7. Once a token's revocation or replacement has been answered, nothing is saved under it.
@@ -36,6 +36,7 @@
 
 ### Cashiers
 - A cashier may void a movement that any cashier of their branch recorded today in UTC, whatever its `day`, or a deposit there that's now unsorted, however old. Voiding their branch's shipment takes back its notes from those on their way to the other.
+- A shipment's receiver may not void it, though they're shown it, since that would make notes ready in the sender's vault.
 - A cashier's void gets 404 if they aren't shown the movement, then 403 for an opening or a printing, `already_void`, `too_late`, and whatever would refuse an admin's. A shipment from another branch gets its 403 only if none of those applies.
 - Where an admin's void would be refused over circulation, today's or an earlier day's, a cashier's gets `impossible_circulation` and no figure.
 - A cashier learns whether a movement or a void fits with circulation, since rule 3 has to refuse one that doesn't. Deposits have no cap, so by trying about 40 and voiding those that fit, they could find the exact total and leave the figures as they were. Each that fit would stay in the journal under their name. Gaps in the ids also show how many movements were recorded elsewhere.
@@ -44,7 +45,7 @@
 - Next year is the next calendar year, in UTC.
 - The reserve is a percentage of the projected peak, which economists set for each denomination.
 - Economists enter each holiday's dates and uplift, for each year. One that isn't entered isn't allowed for.
-- A denomination's history starts at its opening balance of circulation, or else when its notes first circulate.
+- A denomination's history covers the last 365 days, but none before its opening balance of circulation, and leaves out any days at its start that end with nothing circulating. What was sorted as worn on those empty days isn't in `notes_worn`, but what was destroyed on them is in `notes_destroyed`.
 - Starting stock goes by the opening of circulation that isn't void, so correcting its day changes which deposits those are, and while there's no such opening, none is. Its notes count in `notes_destroyed` once they're destroyed.
 - A note counts toward the life on its sorting's day, so a backlog of unsorted deposits makes notes seem to last longer.
 - Where holidays overlap, the highest uplift applies. In finding where the projection starts, that includes the 14 days after each. If every day on record in the last 365 was a holiday or one of those, it starts from today's circulation without that uplift, rounded down, for the proposal, the shortages and the plan alike.

@@ -65,12 +65,12 @@ Bodies are JSON, and `?` marks an optional field. An admin may also do whatever 
 | | `POST /accounts` | `name`, `role` (`cashier`, `economist` or `admin`), and a cashier's `branch_id` |
 | | `GET /accounts`, `POST` or `DELETE /accounts/:id/token` | Account 1's token is `ADMIN_TOKEN`, so only that setting can change it |
 | | `POST /movements/:id/correct` | `notes` and `day?`, an opening's true count and day. In one step, this voids it and records another for the same place. Without a `day`, it keeps its own |
-| Admin or cashier | `POST /movements/:id/void` | Undoes a mistake. A cashier may void what their branch's cashiers recorded today in UTC, or an unsorted deposit there of any age. An admin has no such limits |
+| Admin or cashier | `POST /movements/:id/void` | Undoes a mistake. A cashier may void what their branch's cashiers recorded today in UTC, or an unsorted deposit there of any age. A shipment's receiver may not void it. An admin has no such limits |
 | Any account | `GET /branches`, `/banks`, `/denominations`, `/vaults` | |
 | | `GET /movements` | Newest first. Filter by `denomination_id`, `branch_id`, `bank_id`, `kind` or `status`. `?status=pending` is what's still to be sorted or received |
 | Anyone | `GET /healthz` | |
 
-`day` is a date such as `2027-03-01`, and except in a correction it defaults to today in UTC. Lists of records take `limit`, and `after` with the last page's `next`. Send an `Idempotency-Key` header with a write to make it safe to retry for a day.
+`day` is a date such as `2027-03-01`, and except in a correction it defaults to today in UTC. Lists of records take `limit`, and `after` with the last page's `next`. Send an `Idempotency-Key` header with a write to make it safe to retry for a day. The one write that isn't safe to retry is `POST /accounts/:id/token`, which ignores the key. Each request makes a new token and ends the last.
 
 ## Entering starting stock
 
@@ -80,7 +80,7 @@ Every deposit dated on the day of circulation's opening is starting stock, in an
 
 ## How it forecasts
 
-- **Life** is the average circulation divided by the notes sorted as worn per day, over the last 365 days. With under 90 days on record, or none worn, it's the policy's `assumed_life_days`. It shows that count as `notes_worn`. It also shows `notes_destroyed`, which makes no difference to it.
+- **Life** is the average circulation divided by the notes sorted as worn per day, over its history. That's the last 365 days, or those from circulation's opening if they're fewer, leaving out any at the start that end with nothing circulating. With under 90 days of history, or none worn, it's the policy's `assumed_life_days`. It shows that count as `notes_worn`. It also shows `notes_destroyed`, which makes no difference to it.
 - **Circulation** is projected for each day through 31 December of next year. It starts from the latest day that wasn't a holiday, or from today's circulation without its holiday's uplift if that's more, or if every day on record was a holiday. It grows in a straight line at the policy's rate, and rises by each holiday's uplift while that lasts.
   - In finding where it starts, and only there, the 14 days after a holiday count as days of that holiday, since its notes may still be out. Notes that stay out longer are taken for growth. Books that are opened in those 14 days may start low, as the uplift is taken off even if its notes are back.
 - **The order** is the peak, plus the reserve, plus the notes that will wear out by the end of next year, less those that are circulating, ready, in transit or already on order. It's rounded up to whole batches.

@@ -17,6 +17,16 @@ test "only admins hand out tokens, and a new token ends the last one" {
   })
 }
 
+test "asking for a token again under the same idempotency key makes a new one, and ends the last" {
+  with_server(() => {
+    _ = add_economist("eve")
+    with_key = admin().with_header("idempotency-key", "k")
+    tokens = List.filled_by(2, _ => with_key.post("/accounts/2/token", "").text_at("token"))
+    holders = tokens.map(token => anonymous().with_header("authorization", "Bearer {token}"))
+    expect holders.map(holder => holder.get("/banks").status()) == [401, 200]
+  })
+}
+
 test "a cashier, and only a cashier, belongs to a branch" {
   with_server(() => {
     _ = add_cashier("ann", add_branch("North"))

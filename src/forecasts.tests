@@ -77,6 +77,21 @@ test "the days before the opening balance aren't observed" {
   })
 }
 
+test "a history leaves out the days at its start that end with nothing circulating" {
+  with_server(() => {
+    staff = scene.start_empty_books()
+    _ = created(scene.add_opening(staff.eve, 1000, days_ago(100)))
+    _ = created(scene.add_opening(staff.eve, 50_000, days_ago(100), branch_id: 1))
+    _ = created(scene.deposit(staff.ann, 1000, days_ago(100)))
+    _ = replace_worn(staff.ann, bundles: 2, day: days_ago(31))
+    _ = created(scene.issue(staff.ann, bundles: 100, day: days_ago(30)))
+    _ = replace_worn(staff.ann, bundles: 5, day: days_ago(30))
+    expect staff.eve.get("/denominations/1/life").body
+      == `{"days":1000,"source":"assumed","days_observed":31,`
+        + `"notes_worn":500,"notes_destroyed":700}`
+  })
+}
+
 // 672 days remain. 10,000 notes are out on each, and 2,000 more on 10 of them, which makes
 // 6,740,000 days of wear on notes that last 3,650.
 test "the proposal covers the holiday peak, the reserve and wear, in whole batches" {
