@@ -144,6 +144,20 @@ test "a database from before the journal's totals gets them from its movements" 
   })
 }
 
+// All of those were on the opening's day, which is 60 days on record.
+test "saved books keep their position, and their starting stock is left out of the forecasts" {
+  test_db.run(main.main, Migrations.steps[..16], inserts: [every_kind_of_movement], () => {
+    expect scene.admin().get("/denominations/1/position").body
+      == `{"printed":13000,"in_vaults":{"ready":2250,"unsorted":0,"worn":10},`
+        + `"in_transit":300,"in_circulation":10410,"destroyed":30}`
+    expect scene.admin().get("/denominations/1/life").body
+      == `{"days":1000,"source":"assumed","days_observed":60,"notes_worn":0,"notes_destroyed":30}`
+
+    // North's 1,250 notes last 150 days, as it has issued 500 and has had none back.
+    expect scene.admin().get("/shortages").text_at("items.0.short_on") == scene.days_ahead(151)
+  })
+}
+
 test "a token that was stored for the first admin ends with the upgrade" {
   stored: Sql = "update account set token_hash = sha256('a second token')"
   test_db.run(main.main, Migrations.steps[..22], inserts: [stored], () => {
