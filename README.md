@@ -121,13 +121,14 @@ The books:
   - Notes only become ready by an opening balance or its correction, by arriving where they were sent, or by being sorted as reusable.
   - Notes only leave transit by arriving, only a sorting reduces the unsorted notes, and worn notes only leave for the shredder.
 - Undoing a movement straight away leaves every place as it was.
-- The books allow a correction just when the new count keeps the opening's place at or above zero on every day since, and doesn't pass the trillion. Every place then changes by just the difference that the true count would have made at first. Finding the place's past, and putting the new opening in the journal, are only tested.
+- The books allow a correction just when its outcome keeps the opening's place at or above zero on every day from the earlier of the old day and the new, and doesn't pass the trillion. Every place then changes by just the difference that the true count would have made at first. Finding the place's past, and putting the new opening in the journal, are only tested.
 - A route only saves the books after asking for their lock in the same transaction. What it saves is the result of a movement, a void or a correction that they allowed.
 
-The forecasts, given the books, the last year's history, the holidays, the open orders and each vault's rates. Working those out, including each past day's circulation and where the history starts, is only tested.
+The forecasts, given the books, the last year's history, the holidays, the open orders and each vault's rates. Working those out, including each past day's circulation, where the history starts, the worn notes and which deposits are starting stock, is only tested.
 
-- The life follows the formula above, rounded down to whole days, and to no less than one.
-- The projection covers just the days from today through 31 December of next year. Each day's figure follows the rule for circulation above, with that day's highest holiday, rounded up to a whole note. Today's is never less than what's circulating. It's only more if the projection starts from a day that wasn't a holiday.
+- The life follows the formula above, rounded down to whole days, and to no less than one. The counts that are shown with it are only tested.
+- In the proposal, the number of notes destroyed makes no difference to a life's days or to the notes ordered, given the same circulation, worn count and usable notes. That a destruction or its void leaves those the same is only tested.
+- The projection covers just the days from today through 31 December of next year. Each day's figure follows the rule for circulation above, with that day's highest holiday, rounded up to a whole note. Today's is never less than what's circulating. It's only more if the projection starts from a day that wasn't a holiday, or in the 14 days after one.
 - The order covers every one of those days and holidays, plus the reserve and the wear, in the fewest whole batches that do, without counting on unsorted or worn notes. `peak_day` is a day on which the peak falls. The figures shown as `available` are only tested.
 - A vault runs short on the first day, from tomorrow, that its ready notes can't meet the demand described above. Each denomination's list has every such vault and no other, and the sort puts the soonest first. Gathering them into one report is only tested.
 - A denomination's shortages ask the database for its own books, history, holidays and rates, and use those holidays. That the life, the proposal and the supply plan ask for the right denomination's is only tested.
@@ -168,7 +169,8 @@ Tokens:
 ### Only tested
 
 - The other refusals, such as for a miscount, a date, or a printing beyond its order, and the queries behind the reports. Random movements, late entries, voids and corrections are compared with a plain journal, and random vaults' shortages with a plain model. test/trading_year.py runs a year of trading through two real servers, and compares the reports with a plain model.
-- That after a correction every report is what the true count would have given, that a refused one changes nothing, and that nobody sees one half made.
+- That after a correction every report is what the true count and day would have given, that a refused one changes nothing, and that nobody sees one half made.
+- That starting stock changes no forecast. Random books that began with it are compared with the same books opened with it already sorted.
 - That a cashier's void leaves the figures that an admin's would, that the journal names who recorded and who voided a movement, that a refused void changes nothing, and that only one of several at once is accepted. test/trading_year.py also races those on two real servers.
 - That a plan's shipments are all accepted, that the same request then proposes no more, that `short_on` agrees with `/shortages` when nothing is awaited, and the `overdue` list. test/supply_plans.py checks those on random books, and compares each whole plan with a plain model.
 - That a plan or a schedule counts no note twice while printings and voids are being recorded.
