@@ -1,6 +1,6 @@
 import keys
 import server/scenarios
-import ./scene { add_branch, add_cashier, add_economist, tens, with_server }
+import ./scene { add_branch, add_cashier, add_denomination, add_economist, with_server }
 
 with scenarios
 with Keys, keys.KeyChecks = scene.secrets()
@@ -8,9 +8,9 @@ with Keys, keys.KeyChecks = scene.secrets()
 test "an economist adds each denomination once" {
   with_server(() => {
     (eve, ann) = (add_economist("eve"), add_cashier("ann", add_branch("North")))
-    expect ann.post("/denominations", tens).status() == 403
-    expect eve.post("/denominations", tens).status() == 201
-    expect eve.post("/denominations", tens).status() == 409
+    expect add_denomination(ann, 10).status() == 403
+    expect add_denomination(eve, 10).status() == 201
+    expect add_denomination(eve, 10).status() == 409
     expect ann.get("/denominations").int_at("items.0.bundle_size") == 100
   })
 }
@@ -18,7 +18,7 @@ test "an economist adds each denomination once" {
 test "a change to a policy keeps what it leaves out" {
   with_server(() => {
     eve = add_economist("eve")
-    path = "/denominations/{scene.created(eve.post("/denominations", tens))}/policy"
+    path = "/denominations/{scene.created(add_denomination(eve, 10))}/policy"
     expect eve.patch(path, `{"batch_size":0}`).status() == 400
     expect eve.patch(path, `{"reserve_percent":-1}`).status() == 400
     expect eve.patch(path, `{"yearly_growth_percent":-2.5}`).status() == 200

@@ -54,10 +54,10 @@ test "shredding a few of the worn notes, or all of them, leaves the life and the
     (first, batches) = life_and_batches(staff.eve)
     expect (first.days, first.notes_destroyed, batches) == (1000, 0, 824)
 
-    _ = created(scene.destroy(ann, 100, days_ago(0)))
+    _ = created(scene.destroy(ann, 100))
     expect life_and_batches(staff.eve) == (Life { ..first, notes_destroyed: 100 }, 824)
 
-    _ = created(scene.destroy(ann, 364_900, days_ago(0)))
+    _ = created(scene.destroy(ann, 364_900))
     expect staff.eve.get("/denominations/1/life").body
       == `{"days":1000,"source":"measured","days_observed":365,`
         + `"notes_worn":365000,"notes_destroyed":365000}`
@@ -69,9 +69,7 @@ test "the days before the opening balance aren't observed" {
   with_server(() => {
     staff = open_for_business()
     expect scene.void(1).status() == 200
-    _ = created(
-      staff.eve.post("/openings", `{"denomination_id":1,"notes":9000,"day":"2027-02-28"}`)
-    )
+    _ = created(scene.add_opening(staff.eve, 9000, "2027-02-28"))
     _ = created(scene.issue(staff.ann, bundles: 1, day: "2026-06-01"))
     expect staff.eve.get("/denominations/1/life").int_at("days_observed") == 2
   })
@@ -131,11 +129,11 @@ test "notes that are on order aren't ordered again, before or after they're prin
 test "each denomination has its own growth and holidays" {
   with_server(() => {
     eve = open_for_business().eve
-    fifties = created(eve.post("/denominations", scene.tens.replace(`value": 10`, `value": 50`)))
+    fifties = created(scene.add_denomination(eve, 50))
     _ = created(scene.add_holiday(eve, "2028-02-01", "2028-02-02", 50, denomination_id: fifties))
     expect eve.get("/proposal").int_at("items.1.order.notes") == 0
 
-    _ = created(eve.post("/openings", `{"denomination_id":2,"notes":400}`))
+    _ = created(scene.add_opening(eve, 400, denomination_id: 2))
     expect eve.patch("/denominations/1/policy", `{"yearly_growth_percent":7.3}`).status() == 200
     reply = eve.get("/proposal")
     expect reply.int_at("items.0.order.needed.peak") == 10_000 + 2 * 671
@@ -203,12 +201,12 @@ test "a vault lasts longer for the reusable notes that it sorts, but not the wor
 test "shortages of all the denominations are ranked together, and ties go by branch" {
   with_server(() => {
     staff = open_for_business()
-    _ = created(staff.eve.post("/denominations", scene.tens.replace(`value": 10`, `value": 50`)))
-    _ = created(staff.eve.post("/openings", `{"denomination_id":2,"branch_id":2,"notes":100}`))
-    _ = created(staff.eve.post("/openings", `{"denomination_id":2,"branch_id":1,"notes":100}`))
+    _ = created(scene.add_denomination(staff.eve, 50))
+    _ = created(scene.add_opening(staff.eve, 100, branch_id: 2, denomination_id: 2))
+    _ = created(scene.add_opening(staff.eve, 100, branch_id: 1, denomination_id: 2))
     _ = created(scene.issue(staff.ann, bundles: 1))
     for cashier in [staff.bo, staff.ann] {
-      _ = created(cashier.post("/issues", `{"denomination_id":2,"bank_id":1,"bundles":1}`))
+      _ = created(scene.issue(cashier, bundles: 1, denomination_id: 2))
     }
 
     expect shortages(staff.eve) == ["North 2027-03-02", "South 2027-03-02", "North 2027-03-21"]
@@ -225,12 +223,7 @@ test "a new vault's rates start at its first issue or sorting" {
     expect shortages(staff.eve) == ["North 2027-03-03"]
 
     // South's last 100 notes go as slowly as its first, which took 365 days.
-    _ = created(
-      staff.eve.post(
-        "/openings",
-        `{"denomination_id":1,"branch_id":2,"notes":200,"day":"2026-01-01"}`,
-      )
-    )
+    _ = created(scene.add_opening(staff.eve, 200, "2026-01-01", branch_id: 2))
     _ = created(scene.issue(staff.bo, bundles: 1, day: "2026-03-02"))
     expect shortages(staff.eve) == ["North 2027-03-03", "South 2028-03-01"]
   })
@@ -240,9 +233,9 @@ test "one denomination's orders and movements don't count toward another's" {
   with_server(() => {
     staff = open_for_business()
     before = staff.eve.get("/proposal").json_at("items.0")
-    _ = created(staff.eve.post("/denominations", scene.tens.replace(`value": 10`, `value": 50`)))
-    _ = created(staff.eve.post("/openings", `{"denomination_id":2,"notes":50000}`))
-    _ = created(staff.eve.post("/print-orders", `{"denomination_id":2,"year":2028,"batches":9}`))
+    _ = created(scene.add_denomination(staff.eve, 50))
+    _ = created(scene.add_opening(staff.eve, 50_000, denomination_id: 2))
+    _ = created(scene.place_order(staff.eve, 2028, batches: 9, denomination_id: 2))
     expect staff.eve.get("/proposal").json_at("items.0") == before
     expect scene.deposit(staff.ann, 10_000, day: "2027-02-01").status() == 201
   })
@@ -286,7 +279,7 @@ test "books that are opened during a holiday don't count its uplift twice" {
   with_server(() => {
     eve = scene.start_empty_books().eve
     _ = created(scene.add_holiday(eve, days_ago(5), days_ahead(5), percent: 20))
-    _ = created(scene.add_opening(eve, 12_000, days_ago(0)))
+    _ = created(scene.add_opening(eve, 12_000))
     first = eve.get("/proposal")
     expect first.int_at("items.0.order.needed.peak") == 12_000
     expect first.int_at("items.0.order.needed.reserve") == 1200
@@ -313,12 +306,11 @@ test "each denomination's shortages use its own holidays" {
   with_server(() => {
     staff = scene.start_empty_books()
     (eve, day) = (staff.eve, days_ago(364))
-    _ = created(eve.post("/denominations", scene.tens.replace(`value": 10`, `value": 50`)))
+    _ = created(scene.add_denomination(eve, 50))
     for id in [1, 2] {
       _ = created(scene.add_opening(eve, 63_500, day, denomination_id: id))
       _ = created(scene.add_opening(eve, 46_500, day, branch_id: 1, denomination_id: id))
-      issue = json.object().put("denomination_id", id).put("bank_id", 1).put("bundles", 365)
-      _ = created(staff.ann.post("/issues", issue.put("day", day).finish()))
+      _ = created(scene.issue(staff.ann, bundles: 365, day, denomination_id: id))
     }
 
     _ = created(scene.add_holiday(eve, days_ahead(10), days_ahead(10), 20, denomination_id: 2))
@@ -360,8 +352,8 @@ test "a holiday that has just ended accounts for no more than its uplift, even o
     staff = after_a_holiday(bundles: 32, ended_ago: 1, next_percent: 50)
     expect peak_and_batches(staff.eve) == (16_500, 13)
 
-    id = created(scene.deposit(staff.ann, 3200, days_ago(0)))
-    _ = created(scene.sort(staff.ann, id, reusable: 3200, worn: 0, day: days_ago(0)))
+    id = created(scene.deposit(staff.ann, 3200))
+    _ = created(scene.sort(staff.ann, id, reusable: 3200, worn: 0))
     expect peak_and_batches(staff.eve) == (15_000, 11)
   })
 }
@@ -458,7 +450,7 @@ fn forecasts_after_starting(seed: u32, is_deposited: Bool) -> List<Text> {
 
       // No other opening makes that day's deposits starting stock.
       expect scene.void(created(scene.add_opening(eve, 5, days_ago(traded_ago)))).status() == 200
-      _ = created(eve.post("/denominations", scene.tens.replace(`value": 10`, `value": 50`)))
+      _ = created(scene.add_denomination(eve, 50))
       _ = created(scene.add_opening(eve, 5, days_ago(traded_ago), denomination_id: 2))
     }
 
@@ -500,16 +492,14 @@ fn trade_at_random(edit rng: random.Rng, cashier: TestClient, denomination_id: I
   var trades = List<Trade>()
   for _ in 0..5 {
     var trade = Trade { days_ago: [0, 0, 1, 30, 200, 364, 365, 800][rng.below(8)] }
-    dated = json.object().put("day", days_ago(trade.days_ago))
-    with_bank = dated.put("denomination_id", denomination_id).put("bank_id", 1)
+    day = days_ago(trade.days_ago)
     id = if rng.below(2) == 0 {
       trade.issued = 400
-      created(cashier.post("/issues", with_bank.put("bundles", 4).finish()))
+      created(scene.issue(cashier, bundles: 4, day, denomination_id))
     } else {
-      deposit_id = created(cashier.post("/deposits", with_bank.put("notes", 90).finish()))
+      deposit_id = created(scene.deposit(cashier, 90, day, denomination_id))
       trade.reusable = 45 * rng.below(3)
-      sorting = dated.put("deposit_id", deposit_id).put("reusable", trade.reusable)
-      created(cashier.post("/sortings", sorting.put("worn", 90 - trade.reusable).finish()))
+      created(scene.sort(cashier, deposit_id, trade.reusable, worn: 90 - trade.reusable, day))
     }
 
     if rng.below(3) == 0 { expect scene.void(id).status() == 200 } else { trades.push(trade) }
@@ -540,7 +530,7 @@ test "each vault's rates are spread over as much of the last year as it has trad
   set_time_limit(120s)
   with_server(() => {
     staff = scene.start_empty_books()
-    _ = created(staff.eve.post("/denominations", scene.tens.replace(`value": 10`, `value": 50`)))
+    _ = created(scene.add_denomination(staff.eve, 50))
     var rng = random.new(seed), due = List<(Int, Text)>()
     for id in [1, 2] {
       _ = created(scene.add_opening(staff.eve, 10_000, days_ago(900), denomination_id: id))
@@ -550,8 +540,7 @@ test "each vault's rates are spread over as much of the last year as it has trad
 
         // It keeps just 500 notes, so that even one issue a year would leave it short.
         sent = 2500 + trades.sum(trade => trade.reusable - trade.issued)
-        shipment = json.object().put("denomination_id", id).put("to_branch_id", 3 - branch_id)
-        _ = created(cashier.post("/shipments", shipment.put("notes", sent).finish()))
+        _ = created(scene.ship(cashier, 3 - branch_id, sent, denomination_id: id))
         if first_short_day(500, trades) is some(day) { due.push((day, name)) }
       }
     }

@@ -408,7 +408,7 @@ test "of yesterday's movements, a cashier can only void an unsorted deposit" {
     }
 
     expect void(short_id, ann).status() == 200
-    _ = created(scene.deposit(ann, 2990, days_ago(0)))
+    _ = created(scene.deposit(ann, 2990))
     expect void(issue_id).status() == 200
     _ = refused(issue_id, ann, 409, "already_void")
     expect vault_of(ann) == Vault { ready: 10_400, unsorted: 2990 } and circulating() == 996_610
@@ -422,7 +422,7 @@ test "a cashier's time runs from when a movement was recorded, whatever its day"
 
     wait(24h)
     issue_id = created(scene.issue(ann, bundles: 5, day: days_ago(5)))
-    sorting_id = created(scene.sort(ann, deposit_id, 2000, worn: 1000, day: days_ago(0)))
+    sorting_id = created(scene.sort(ann, deposit_id, 2000, worn: 1000))
     for id in [issue_id, sorting_id, deposit_id] { expect void(id, ann).status() == 200 }
     expect vault_of(ann) == Vault { ready: 10_000 } and circulating() == 1_000_000
   })
@@ -490,7 +490,10 @@ test "an old deposit is voided once or sorted, however many people try at the sa
 
     wait(24h)
     outcomes = simulate(only: [], () => tasks.map_index(4, i => {
-      if i == 0 { return outcome(scene.sort(cy, id, reusable: 100, worn: 0)) }
+      if i == 0 {
+        return outcome(scene.sort(cy, id, 100, worn: 0, day: days_ago(1)))
+      }
+
       wait(head_start)
       reply = void(id, [ann, al, scene.admin()][i - 1])
       if reply.status() == 200 { "by {reply.int_at("voided_by")}" } else { reply.text_at("code") }

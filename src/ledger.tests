@@ -4,12 +4,29 @@ import random
 import server/scenarios { Reply, wait }
 import ./books
 import ./scene { Staff, created, open_for_business, with_server }
-import ./history
 import ./life { Life }
-import ./wire
 
 with scenarios
 with Keys, keys.KeyChecks = scene.secrets()
+
+test "a movement that's sent without a day is dated today" {
+  with_server(() => {
+    Staff { eve, ann, bo } = open_for_business()
+    _ = created(scene.place_order(eve, 2027, batches: 1))
+    for (client, path, body) in [
+      (eve, "/openings", `{"denomination_id":1,"branch_id":2,"notes":5}`),
+      (eve, "/printings", `{"order_id":1,"to_branch_id":2,"notes":5}`),
+      (bo, "/arrivals", `{"movement_id":4}`),
+      (bo, "/deposits", `{"denomination_id":1,"bank_id":1,"notes":5}`),
+      (bo, "/sortings", `{"deposit_id":6,"reusable":3,"worn":2}`),
+      (bo, "/destructions", `{"denomination_id":1,"notes":2}`),
+      (ann, "/issues", `{"denomination_id":1,"bank_id":1,"bundles":1}`),
+      (ann, "/shipments", `{"denomination_id":1,"to_branch_id":2,"notes":5}`),
+    ] {
+      expect client.post(path, body).text_at("movement.day") == "2027-03-01"
+    }
+  })
+}
 
 test "notes can't have come back before they went out" {
   with_server(() => {
@@ -51,9 +68,9 @@ test "a void can't leave an issue that was made from unsorted notes" {
 test "a vault's past is worked back through every kind of movement, of that denomination alone" {
   with_server(() => {
     Staff { eve, ann, bo } = open_for_business()
-    _ = created(eve.post("/denominations", scene.tens.replace(`value": 10`, `value": 50`)))
-    _ = created(eve.post("/openings", `{"denomination_id":2,"branch_id":2,"notes":77}`))
-    _ = created(eve.post("/openings", `{"denomination_id":1,"branch_id":2,"notes":900}`))
+    _ = created(scene.add_denomination(eve, 50))
+    _ = created(scene.add_opening(eve, 77, branch_id: 2, denomination_id: 2))
+    _ = created(scene.add_opening(eve, 900, branch_id: 2))
     _ = created(scene.print_notes(eve, created(scene.place_order(eve, 2027, batches: 1)), 11))
     _ = created(scene.receive(bo, created(scene.ship(ann, to_branch_id: 2, notes: 30))))
     _ = created(scene.ship(bo, to_branch_id: 1, notes: 7))
@@ -81,6 +98,8 @@ data Line {
   settles: Int? = none,
   is_recorded_today: Bool = true,
 }
+
+fn Line.settled_id(self) -> Int { @settles else panic("it's an arrival or a sorting") }
 
 fn total(lines: [Line], kind: Kind, branch: Int? = none) -> Int {
   lines
@@ -170,32 +189,17 @@ fn random_line(edit rng: random.Rng, lines: [Line]) -> Line {
 fn send(staff: Staff, line: Line) -> Reply {
   cashiers = [staff.ann, staff.bo]
   (here, there) = (cashiers[line.branch - 1], cashiers[2 - line.branch])
-  dated = json.object().put("day", history.days_after(wire.today(), -line.days_ago))
-  tens = dated.put("denomination_id", 1)
-  (client, path, body) = match line.kind {
-    :issue => (here, "/issues", tens.put("bank_id", 1).put("bundles", line.notes / 100))
-    :deposit => (here, "/deposits", tens.put("bank_id", 1).put("notes", line.notes))
-    :destruction => (here, "/destructions", tens.put("notes", line.notes))
-    :shipment =>
-      (there, "/shipments", tens.put("to_branch_id", line.branch).put("notes", line.notes))
-    :printing => (
-      staff.eve,
-      "/printings",
-      dated.put("order_id", 1).put("to_branch_id", line.branch).put("notes", line.notes),
-    )
-    :arrival => (here, "/arrivals", dated.put("movement_id", line.settles))
-    :sorting => (
-      here,
-      "/sortings",
-      dated
-        .put("deposit_id", line.settles)
-        .put("reusable", line.notes - line.worn)
-        .put("worn", line.worn),
-    )
+  day = scene.days_ago(line.days_ago)
+  match line.kind {
+    :issue => scene.issue(here, line.notes / 100, day)
+    :deposit => scene.deposit(here, line.notes, day)
+    :destruction => scene.destroy(here, line.notes, day)
+    :shipment => scene.ship(there, line.branch, line.notes, day)
+    :printing => scene.print_notes(staff.eve, order_id: 1, line.notes, line.branch, day)
+    :arrival => scene.receive(here, line.settled_id(), day)
+    :sorting => scene.sort(here, line.settled_id(), line.notes - line.worn, line.worn, day)
     :opening => panic("the scene has recorded those")
   }
-
-  client.post(path, body.finish())
 }
 
 fn expect_figures(staff: Staff, lines: [Line]) {

@@ -19,14 +19,13 @@ test "opening balances count as printed" {
 test "a place has one opening balance, on a day that has come" {
   with_server(() => {
     eve = open_for_business().eve
-    expect eve.post("/openings", `{"denomination_id":1,"notes":5}`).status() == 409
-    expect eve.post("/openings", `{"denomination_id":1,"branch_id":1,"notes":5}`).status() == 409
-    expect eve.post("/openings", `{"denomination_id":2,"notes":5}`).status() == 404
+    expect scene.add_opening(eve, 5).status() == 409
+    expect scene.add_opening(eve, 5, branch_id: 1).status() == 409
+    expect scene.add_opening(eve, 5, denomination_id: 2).status() == 404
 
-    south = `{"denomination_id":1,"branch_id":2,"notes":5,"day":"DAY"}`
-    expect eve.post("/openings", south.replace("DAY", "2027-03-02")).status() == 400
-    expect eve.post("/openings", south.replace("DAY", "0000-01-01")).status() == 400
-    expect eve.post("/openings", south.replace("DAY", "2027-03-01")).status() == 201
+    for (day, status) in [("2027-03-02", 400), ("0000-01-01", 400), ("2027-03-01", 201)] {
+      expect scene.add_opening(eve, 5, day, branch_id: 2).status() == status
+    }
   })
 }
 

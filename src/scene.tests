@@ -9,9 +9,6 @@ import ./history
 import ./main
 import ./wire
 
-// The simulated clock starts on this day.
-const first_day: Str = "2027-03-01"
-
 const admin_token: Str = "the admin's token for tests"
 
 // The test database accepts any client, so its password is empty.
@@ -19,6 +16,7 @@ pub fn secrets() -> FakeKeys {
   FakeKeys.with_keys([("DATABASE_URL", "".bytes), ("ADMIN_TOKEN", admin_token.bytes)])
 }
 
+// Today is 2027-03-01, just after 09:00 in UTC.
 pub fn with_server(scene: fn()) { test_db.run(main.main, database.Migrations.steps, scene) }
 
 // Today is 2027-01-08, which leaves 724 days to plan for.
@@ -67,10 +65,12 @@ pub fn set_transit_days(branch_id: Int, days: Int, client: TestClient = admin())
   client.patch("/branches/{branch_id}", json.object().put("transit_days", days).finish())
 }
 
-pub const tens: Str = """
-  \{"face_value": 10, "bundle_size": 100,
-   "policy": \{"batch_size": 1000, "reserve_percent": 10, "assumed_life_days": 1000}}
-  """
+pub fn add_denomination(economist: TestClient, face_value: Int) -> Reply {
+  policy =
+    json.object().put("batch_size", 1000).put("reserve_percent", 10).put("assumed_life_days", 1000)
+  body = json.object().put("face_value", face_value).put("bundle_size", 100)
+  economist.post("/denominations", body.object("policy", policy).finish())
+}
 
 // Eve is an economist. Ann is the cashier at branch 1, and Bo at branch 2.
 pub data Staff { eve: TestClient, ann: TestClient, bo: TestClient }
@@ -80,7 +80,7 @@ pub fn start_empty_books() -> Staff {
   eve = add_economist("eve")
   (ann, bo) = (add_cashier("ann", add_branch("North")), add_cashier("bo", add_branch("South")))
   _ = created(admin().post("/banks", `{"name":"Harbour"}`))
-  _ = created(eve.post("/denominations", tens))
+  _ = created(add_denomination(eve, 10))
   Staff { eve, ann, bo }
 }
 
@@ -95,25 +95,38 @@ pub fn open_for_business() -> Staff {
 pub fn days_ahead(days: Int) -> Text { "{history.days_after(wire.today(), days)}" }
 pub fn days_ago(days: Int) -> Text { days_ahead(-days) }
 
+// Starts the body of a movement. Without a day, it's dated today by the scene's clock.
+fn dated(day: Str?) -> json.Writer { json.object().put("day", day else days_ago(0)) }
+
 pub fn add_opening(
   economist: TestClient,
   notes: Int,
-  day: Str,
+  day: Str? = none,
   branch_id: Int? = none,
   denomination_id: Int = 1,
 ) -> Reply {
-  body = json.object().put("denomination_id", denomination_id).put("branch_id", branch_id)
-  economist.post("/openings", body.put("notes", notes).put("day", day).finish())
+  body = dated(day).put("denomination_id", denomination_id).put("branch_id", branch_id)
+  economist.post("/openings", body.put("notes", notes).finish())
 }
 
-pub fn issue(cashier: TestClient, bundles: Int, day: Str = first_day) -> Reply {
-  body = json.object().put("denomination_id", 1).put("bank_id", 1).put("bundles", bundles)
-  cashier.post("/issues", body.put("day", day).finish())
+pub fn issue(
+  cashier: TestClient,
+  bundles: Int,
+  day: Str? = none,
+  denomination_id: Int = 1,
+) -> Reply {
+  body = dated(day).put("denomination_id", denomination_id).put("bank_id", 1)
+  cashier.post("/issues", body.put("bundles", bundles).finish())
 }
 
-pub fn deposit(cashier: TestClient, notes: Int, day: Str = first_day) -> Reply {
-  body = json.object().put("denomination_id", 1).put("bank_id", 1).put("notes", notes)
-  cashier.post("/deposits", body.put("day", day).finish())
+pub fn deposit(
+  cashier: TestClient,
+  notes: Int,
+  day: Str? = none,
+  denomination_id: Int = 1,
+) -> Reply {
+  body = dated(day).put("denomination_id", denomination_id).put("bank_id", 1)
+  cashier.post("/deposits", body.put("notes", notes).finish())
 }
 
 pub fn sort(
@@ -121,29 +134,45 @@ pub fn sort(
   deposit_id: Int,
   reusable: Int,
   worn: Int,
-  day: Str = first_day,
+  day: Str? = none,
 ) -> Reply {
-  body = json.object().put("deposit_id", deposit_id).put("reusable", reusable).put("worn", worn)
-  cashier.post("/sortings", body.put("day", day).finish())
+  body = dated(day).put("deposit_id", deposit_id).put("reusable", reusable)
+  cashier.post("/sortings", body.put("worn", worn).finish())
 }
 
-pub fn destroy(cashier: TestClient, notes: Int, day: Str = first_day) -> Reply {
-  body = json.object().put("denomination_id", 1).put("notes", notes)
-  cashier.post("/destructions", body.put("day", day).finish())
+pub fn destroy(
+  cashier: TestClient,
+  notes: Int,
+  day: Str? = none,
+  denomination_id: Int = 1,
+) -> Reply {
+  body = dated(day).put("denomination_id", denomination_id)
+  cashier.post("/destructions", body.put("notes", notes).finish())
 }
 
-pub fn ship(cashier: TestClient, to_branch_id: Int, notes: Int, day: Str = first_day) -> Reply {
-  body = json.object().put("denomination_id", 1).put("to_branch_id", to_branch_id)
-  cashier.post("/shipments", body.put("notes", notes).put("day", day).finish())
+pub fn ship(
+  cashier: TestClient,
+  to_branch_id: Int,
+  notes: Int,
+  day: Str? = none,
+  denomination_id: Int = 1,
+) -> Reply {
+  body = dated(day).put("denomination_id", denomination_id).put("to_branch_id", to_branch_id)
+  cashier.post("/shipments", body.put("notes", notes).finish())
 }
 
-pub fn receive(cashier: TestClient, movement_id: Int, day: Str = first_day) -> Reply {
-  cashier.post("/arrivals", json.object().put("movement_id", movement_id).put("day", day).finish())
+pub fn receive(cashier: TestClient, movement_id: Int, day: Str? = none) -> Reply {
+  cashier.post("/arrivals", dated(day).put("movement_id", movement_id).finish())
 }
 
-pub fn place_order(economist: TestClient, year: Int, batches: Int) -> Reply {
-  body = json.object().put("denomination_id", 1).put("year", year).put("batches", batches)
-  economist.post("/print-orders", body.finish())
+pub fn place_order(
+  economist: TestClient,
+  year: Int,
+  batches: Int,
+  denomination_id: Int = 1,
+) -> Reply {
+  body = json.object().put("denomination_id", denomination_id).put("year", year)
+  economist.post("/print-orders", body.put("batches", batches).finish())
 }
 
 pub fn print_notes(
@@ -151,10 +180,10 @@ pub fn print_notes(
   order_id: Int,
   notes: Int,
   to_branch_id: Int = 2,
-  day: Str = first_day,
+  day: Str? = none,
 ) -> Reply {
-  body = json.object().put("order_id", order_id).put("to_branch_id", to_branch_id)
-  economist.post("/printings", body.put("notes", notes).put("day", day).finish())
+  body = dated(day).put("order_id", order_id).put("to_branch_id", to_branch_id)
+  economist.post("/printings", body.put("notes", notes).finish())
 }
 
 // Each delivery is its branch, how many days from today it's due, and its notes.

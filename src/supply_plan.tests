@@ -188,8 +188,8 @@ test "the plan allows for a holiday on its last day, and never ships unsorted no
 test "an order of any year is unscheduled until it has deliveries, in its own denomination" {
   with_server(() => {
     team = four_empty_vaults()
-    _ = created(team.eve.post("/denominations", scene.tens.replace(`value": 10`, `value": 50`)))
-    _ = created(team.eve.post("/print-orders", `{"denomination_id":2,"year":2028,"batches":9}`))
+    _ = created(scene.add_denomination(team.eve, 50))
+    _ = created(place_order(team.eve, 2028, batches: 9, denomination_id: 2))
     id = created(place_order(team.eve, 2040, batches: 5))
     expect set_schedule(team.eve, id, [(north, 4000, 5000)]).status() == 200
     expect team.plan().unscheduled == 0
