@@ -115,6 +115,12 @@ test "the database takes one sorting for each deposit" {
   })
 }
 
+// Returns the migrations that come before the first whose SQL has those words.
+fn steps_before(words: Str) -> List<db.Step> {
+  at = Migrations.steps.find_where(step => step.statement().with_placeholders().contains(words))
+  copy Migrations.steps[..(at else panic("no migration has those words"))]
+}
+
 const every_kind_of_movement: Sql = """
   insert into branch (name) values ('North'), ('South');
   insert into denomination values (1, 10, 100, 1000, 10, 0, 1000);
@@ -137,7 +143,7 @@ const every_kind_of_movement: Sql = """
   """
 
 test "a database from before the journal's totals gets them from its movements" {
-  steps = Migrations.steps[..16]
+  steps = steps_before("create table journal_total")
   test_db.run(main.main, steps, inserts: [every_kind_of_movement], () => {
     for id in [10, 9, 8, 6, 5, 4, 3, 2, 1] { expect scene.void(id).status() == 200 }
     expect scene.admin().get("/denominations/1/position").int_at("printed") == 0
@@ -146,7 +152,8 @@ test "a database from before the journal's totals gets them from its movements" 
 
 // All of those were on the opening's day, which is 60 days on record.
 test "saved books keep their position, and their starting stock is left out of the forecasts" {
-  test_db.run(main.main, Migrations.steps[..16], inserts: [every_kind_of_movement], () => {
+  steps = steps_before("create table journal_total")
+  test_db.run(main.main, steps, inserts: [every_kind_of_movement], () => {
     expect scene.admin().get("/denominations/1/position").body
       == `{"printed":13000,"in_vaults":{"ready":2250,"unsorted":0,"worn":10},`
         + `"in_transit":300,"in_circulation":10410,"destroyed":30}`
@@ -160,7 +167,7 @@ test "saved books keep their position, and their starting stock is left out of t
 
 test "a token that was stored for the first admin ends with the upgrade" {
   stored: Sql = "update account set token_hash = sha256('a second token')"
-  test_db.run(main.main, Migrations.steps[..22], inserts: [stored], () => {
+  test_db.run(main.main, steps_before("first_admin_has_no_stored_token"), inserts: [stored], () => {
     holder = scenarios.as_user("holder").with_header("authorization", "Bearer a second token")
     expect holder.get("/banks").status() == 401
     expect scene.admin().get("/banks").status() == 200
@@ -209,10 +216,10 @@ test "an old overdraft only stops a correction whose count leaves it there" {
 
 test "an opening that's moved is judged from the earlier of its days, old overdrafts and all" {
   test_db.run(main.main, Migrations.steps, inserts: [overdrawn_in_january], () => {
-    expect scene.redate(1, 2000, "2027-02-02").contains("leave -500 ready notes")
+    expect scene.correct(1, 2000, "2027-02-02").contains("leave -500 ready notes")
 
     // The earlier day makes good the overdraft.
-    id = created(scene.redate(1, 500, "2027-01-01"))
-    expect scene.redate(id, 2000, "2027-01-02").contains("leave -500 ready notes")
+    id = created(scene.correct(1, 500, "2027-01-01"))
+    expect scene.correct(id, 2000, "2027-01-02").contains("leave -500 ready notes")
   })
 }

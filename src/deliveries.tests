@@ -48,7 +48,7 @@ test "what's outstanding follows the order's own printings, their voids and its 
     expect scene.void(to_west).status() == 200
     expect outstanding(eve.get(path)) == [1000, 1500]
 
-    expect eve.post("/print-orders/1/cancel", "").status() == 204
+    expect scene.cancel_order(eve, 1).status() == 204
     for reply in [set_schedule(eve, 1, [(1, 1, 1)]), set_schedule(eve, 1, [])] {
       expect (reply.status(), reply.text_at("code")) == (409, "canceled")
     }

@@ -121,7 +121,7 @@ test "notes that are on order aren't ordered again, before or after they're prin
     _ = created(scene.print_notes(eve, id, 1000))
     expect eve.get("/proposal").int_at("items.0.order.batches") == 2
 
-    expect eve.post("/print-orders/{id}/cancel", "").status() == 204
+    expect scene.cancel_order(eve, id).status() == 204
     expect eve.get("/proposal").int_at("items.0.order.batches") == 4
   })
 }

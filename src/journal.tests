@@ -3,7 +3,7 @@ import keys
 import tasks
 import server/scenarios { Reply, TestClient, wait }
 import ./books { Vault }
-import ./scene { Staff, correct, created, days_ago, open_for_business, redate, void, with_server }
+import ./scene { Staff, correct, created, days_ago, open_for_business, refused, void, with_server }
 
 with scenarios
 with Keys, keys.KeyChecks = scene.secrets()
@@ -96,10 +96,6 @@ fn figures(economist: TestClient) -> List<Int> {
   ["printed", "in_circulation", "in_vaults.ready"].map(name => position.int_at(name))
 }
 
-fn all_records(economist: TestClient) -> List<Text> {
-  ["/movements", "/vaults", "/denominations/1/position"].map(path => economist.get(path).body)
-}
-
 test "an admin corrects mistyped openings that later movements rest on" {
   with_server(() => {
     staff = scene.start_empty_books()
@@ -118,27 +114,24 @@ test "an admin corrects mistyped openings that later movements rest on" {
     expect eve.get("/movements?status=void").int_at("items.0.id") == circulation_id
     expect figures(eve) == [15_000, 10_295, 4705]
 
-    before = all_records(eve)
-    refusal = correct(north_id, 299)
-    expect refusal.status() == 409 and refusal.contains("leave -1 ready notes")
-    expect all_records(eve) == before
+    expect refused(409, () => correct(north_id, 299)).contains("leave -1 ready notes")
     _ = created(correct(north_id, 300))
     expect figures(eve) == [10_300, 10_295, 5]
 
-    after = all_records(eve)
     for (id, code) in [
       (circulation_id, "already_void"),
       (north_id, "already_void"),
       (issue_id, "not_an_opening"),
     ] {
-      reply = correct(id, 20_000)
-      expect reply.status() == 409 and reply.text_at("code") == code
+      _ = refused(409, code, () => correct(id, 20_000))
     }
 
-    for notes in [0, books.max_notes + 1] { expect correct(live_id, notes).status() == 400 }
-    for client in [eve, ann] { expect correct(live_id, 20_000, client).status() == 403 }
-    expect correct(99, 20_000).status() == 404
-    expect all_records(eve) == after
+    for notes in [0, books.max_notes + 1] { _ = refused(400, () => correct(live_id, notes)) }
+    for client in [eve, ann] {
+      _ = refused(403, () => correct(live_id, 20_000, client: client))
+    }
+
+    _ = refused(404, () => correct(99, 20_000))
   })
 }
 
@@ -149,15 +142,6 @@ fn forecast(economist: TestClient) -> List<Int> {
   [
     "life.days", "life.days_observed", "life.notes_worn", "life.notes_destroyed", "order.batches",
   ].map(name => proposal.int_at("items.0.{name}"))
-}
-
-// Expects a correction to get that status and code, and to change nothing.
-fn expect_not_redated(id: Int, notes: Int, day: Str, status: Int, code: Str? = none) {
-  before = all_records(scene.admin())
-  reply = redate(id, notes, day)
-  expect reply.status() == status
-  if code is some(wanted) { expect reply.text_at("code") == wanted }
-  expect all_records(scene.admin()) == before
 }
 
 test "an admin corrects the days of openings that later movements rest on" {
@@ -171,12 +155,12 @@ test "an admin corrects the days of openings that later movements rest on" {
     _ = created(scene.issue(ann, bundles: 70, day: days_ago(4)))
     expect forecast(eve) == [52_141, 365, 7000, 7000, 114]
 
-    expect_not_redated(mistyped_id, 1_000_000, days_ago(4), 409, "impossible_history")
+    _ = refused(409, "impossible_history", () => correct(mistyped_id, 1_000_000, days_ago(4)))
     for day in [scene.days_ahead(1), "1899-12-31", "2027-02-30"] {
-      expect_not_redated(mistyped_id, 1_000_000, day, 400)
+      _ = refused(400, () => correct(mistyped_id, 1_000_000, day))
     }
 
-    corrected = redate(mistyped_id, 1_000_000, days_ago(6))
+    corrected = correct(mistyped_id, 1_000_000, days_ago(6))
     live_id = created(corrected)
     expect corrected.json_at("movement")
       == `{"kind":"opening","denomination_id":1,"day":"2027-01-02","notes":1000000}`
@@ -185,15 +169,15 @@ test "an admin corrects the days of openings that later movements rest on" {
     expect forecast(eve) == [1000, 7, 7000, 7000, 824]
     expect eve.get("/denominations/1/life").text_at("source") == "assumed"
 
-    expect_not_redated(north_id, 7000, days_ago(3), 409, "impossible_history")
-    expect_not_redated(north_id, 6999, days_ago(3), 409, "too_few_notes")
-    expect_not_redated(mistyped_id, 7000, days_ago(6), 409, "already_void")
-    expect_not_redated(deposit_id, 7000, days_ago(6), 409, "not_an_opening")
-    _ = created(redate(north_id, 7500, days_ago(4)))
+    _ = refused(409, "impossible_history", () => correct(north_id, 7000, days_ago(3)))
+    _ = refused(409, "too_few_notes", () => correct(north_id, 6999, days_ago(3)))
+    _ = refused(409, "already_void", () => correct(mistyped_id, 7000, days_ago(6)))
+    _ = refused(409, "not_an_opening", () => correct(deposit_id, 7000, days_ago(6)))
+    _ = created(correct(north_id, 7500, days_ago(4)))
     expect figures(eve) == [1_007_500, 1_000_000, 500]
 
     // This makes the deposit starting stock.
-    _ = created(redate(live_id, 1_000_000, days_ago(5)))
+    _ = created(correct(live_id, 1_000_000, days_ago(5)))
     expect forecast(eve)[..4] == [1000, 6, 0, 7000]
   })
 }
@@ -213,7 +197,7 @@ fn reports_after_opening(circulating: Int, ready: Int, days_early: Int = 0) -> L
     _ = created(scene.add_holiday(eve, days_ago(3), scene.days_ahead(3), percent: 10))
     for (id, sent, notes, ago) in [(1, circulating, 10_000, 180), (2, ready, 2000, 170)] {
       if days_early != 0 {
-        _ = created(redate(id, notes, days_ago(ago)))
+        _ = created(correct(id, notes, days_ago(ago)))
       } else if sent != notes {
         _ = created(correct(id, notes))
       }
@@ -247,8 +231,8 @@ test "an opening is corrected once, and not below an issue that's made at the sa
     outcomes = simulate(
       only: [],
       () => tasks.all(
-        () => outcome(correct(2, 500, al)),
-        () => outcome(correct(2, 600, cy)),
+        () => outcome(correct(2, 500, client: al)),
+        () => outcome(correct(2, 600, client: cy)),
         () => outcome(scene.issue(staff.ann, bundles: 10)),
       ),
     )
@@ -283,8 +267,8 @@ test "a retry doesn't correct twice, even if a reply is lost" {
   with_server(() => {
     eve = open_for_business().eve
     al = scene.add_admin("al").with_header("idempotency-key", "k")
-    _ = simulate(only: [:lost_reply], () => correct(1, 3000, al))
-    expect created(correct(1, 3000, al)) == eve.get("/movements").int_at("items.0.id")
+    _ = simulate(only: [:lost_reply], () => correct(1, 3000, client: al))
+    expect created(correct(1, 3000, client: al)) == eve.get("/movements").int_at("items.0.id")
     expect figures(eve) == [5000, 3000, 2000]
 
     journal = eve.get("/movements")
@@ -310,16 +294,6 @@ fn vault_of(cashier: TestClient) -> Vault {
 
 fn circulating() -> Int { figures(scene.admin())[1] }
 
-// Expects a void to get that status and code, and to change nothing. Returns its message.
-fn refused(id: Int, client: TestClient, status: Int, code: Str? = none) -> Text {
-  before = all_records(scene.admin())
-  reply = void(id, client)
-  expect reply.status() == status
-  if code is some(wanted) { expect reply.text_at("code") == wanted }
-  expect all_records(scene.admin()) == before
-  reply.text_at("error")
-}
-
 test "a cashier voids a colleague's issue, and a retry gets the same reply" {
   with_server(() => {
     ann = open_both_branches().ann
@@ -333,7 +307,7 @@ test "a cashier voids a colleague's issue, and a retry gets the same reply" {
 
     retried = void(id, al)
     expect retried.status() == 200 and retried.body == voided.body
-    _ = refused(id, ann, 409, "already_void")
+    _ = refused(409, "already_void", () => void(id, ann))
   })
 }
 
@@ -342,7 +316,7 @@ test "a cashier voids a sorting before its deposit" {
     ann = open_both_branches().ann
     deposit_id = created(scene.deposit(ann, 3000))
     sorting_id = created(scene.sort(ann, deposit_id, reusable: 2000, worn: 1000))
-    _ = refused(deposit_id, ann, 409, "settled")
+    _ = refused(409, "settled", () => void(deposit_id, ann))
     expect void(sorting_id, ann).status() == 200
     expect vault_of(ann) == Vault { ready: 10_000, unsorted: 3000 }
     expect void(deposit_id, ann).status() == 200
@@ -356,9 +330,10 @@ test "a cashier is told which of their vault's notes stand in a void's way" {
     sorting_id = created(scene.sort(ann, created(scene.deposit(ann, 3000)), 2000, worn: 1000))
     destruction_id = created(scene.destroy(ann, 1000))
     issue_id = created(scene.issue(ann, bundles: 115))
-    expect refused(sorting_id, ann, 409, "too_few_notes").contains("only 500 notes ready")
+    expect refused(409, "too_few_notes", () => void(sorting_id, ann))
+      .contains("only 500 notes ready")
     expect void(issue_id, ann).status() == 200
-    expect refused(sorting_id, ann, 409, "too_few_notes").contains("only 0 worn notes")
+    expect refused(409, "too_few_notes", () => void(sorting_id, ann)).contains("only 0 worn notes")
     for id in [destruction_id, sorting_id] { expect void(id, ann).status() == 200 }
   })
 }
@@ -368,8 +343,8 @@ test "the receiver voids an arrival, and then the sender its shipment" {
     Staff { eve, ann, bo } = open_both_branches()
     shipment_id = created(scene.ship(ann, to_branch_id: 2, notes: 1500))
     arrival_id = created(scene.receive(bo, shipment_id))
-    _ = refused(shipment_id, ann, 409, "settled")
-    _ = refused(arrival_id, ann, 404)
+    _ = refused(409, "settled", () => void(shipment_id, ann))
+    _ = refused(404, () => void(arrival_id, ann))
     expect void(arrival_id, bo).status() == 200
     expect vault_of(bo) == Vault { ready: 5000, in_transit: 1500 }
     expect void(shipment_id, ann).status() == 200
@@ -382,16 +357,16 @@ test "a shipment's receiver can't put its notes back in the sender's vault" {
   with_server(() => {
     Staff { ann, bo, .. } = open_both_branches()
     id = created(scene.ship(ann, to_branch_id: 2, notes: 1500))
-    expect refused(id, bo, 403).contains("the branch that sent it")
+    expect refused(403, () => void(id, bo)).contains("the branch that sent it")
 
     // Every other refusal comes before that one.
     arrival_id = created(scene.receive(bo, id))
-    _ = refused(id, bo, 409, "settled")
+    _ = refused(409, "settled", () => void(id, bo))
     expect void(arrival_id, bo).status() == 200
     wait(24h)
-    _ = refused(id, bo, 409, "too_late")
+    _ = refused(409, "too_late", () => void(id, bo))
     expect void(id).status() == 200
-    _ = refused(id, bo, 409, "already_void")
+    _ = refused(409, "already_void", () => void(id, bo))
   })
 }
 
@@ -404,13 +379,13 @@ test "of yesterday's movements, a cashier can only void an unsorted deposit" {
 
     wait(24h)
     for id in [issue_id, sorted_id, sorting_id] {
-      expect refused(id, ann, 409, "too_late").contains("an admin can void it")
+      expect refused(409, "too_late", () => void(id, ann)).contains("an admin can void it")
     }
 
     expect void(short_id, ann).status() == 200
     _ = created(scene.deposit(ann, 2990))
     expect void(issue_id).status() == 200
-    _ = refused(issue_id, ann, 409, "already_void")
+    _ = refused(409, "already_void", () => void(issue_id, ann))
     expect vault_of(ann) == Vault { ready: 10_400, unsorted: 2990 } and circulating() == 996_610
   })
 }
@@ -438,7 +413,7 @@ test "a cashier's time ends at midnight in UTC" {
     night_id = created(scene.issue(ann, bundles: 1))
 
     wait(1m)
-    _ = refused(night_id, ann, 409, "too_late")
+    _ = refused(409, "too_late", () => void(night_id, ann))
   })
 }
 
@@ -448,8 +423,8 @@ test "a cashier can't void what they aren't shown, an opening or a printing" {
     issue_id = created(scene.issue(bo, bundles: 5))
     order_id = created(scene.place_order(eve, 2027, batches: 1))
     printing_id = created(scene.print_notes(eve, order_id, 1000, to_branch_id: 1))
-    expect correct(2, 9000, ann).status() == 403
-    _ = refused(issue_id, eve, 403)
+    expect correct(2, 9000, client: ann).status() == 403
+    _ = refused(403, () => void(issue_id, eve))
 
     // Those refusals come before `too_late` and `already_void`.
     if each(false, true) { wait(24h) }
@@ -457,9 +432,9 @@ test "a cashier can't void what they aren't shown, an opening or a printing" {
       for id in [issue_id, printing_id, 1, 2] { expect void(id).status() == 200 }
     }
 
-    for id in [2, printing_id] { _ = refused(id, ann, 403) }
+    for id in [2, printing_id] { _ = refused(403, () => void(id, ann)) }
     for id in [issue_id, 1, 99] {
-      _ = refused(id, ann, 404)
+      _ = refused(404, () => void(id, ann))
       expect void(id, ann).body == void(99).body
     }
   })
@@ -471,12 +446,12 @@ test "a cashier's void is refused over circulation with no figure, whichever day
     id = created(scene.issue(ann, bundles: 5, day: days_ago(5)))
     _ = created(scene.deposit(bo, 1_000_077, days_ago(4)))
     told = "That doesn't fit with the notes that have been in circulation since that day."
-    expect refused(id, scene.admin(), 409, "too_few_notes").contains("Only 423 notes")
-    expect refused(id, ann, 409, "impossible_circulation") == told
+    expect refused(409, "too_few_notes", () => void(id)).contains("Only 423 notes")
+    expect refused(409, "impossible_circulation", () => void(id, ann)) == told
 
     _ = created(scene.issue(bo, bundles: 5))
-    expect refused(id, scene.admin(), 409, "impossible_history").contains("leave -77 notes")
-    expect refused(id, ann, 409, "impossible_circulation") == told
+    expect refused(409, "impossible_history", () => void(id)).contains("leave -77 notes")
+    expect refused(409, "impossible_circulation", () => void(id, ann)) == told
   })
 }
 

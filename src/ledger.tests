@@ -222,8 +222,10 @@ fn expect_figures(staff: Staff, lines: [Line]) {
 fn correct_an_opening(edit rng: random.Rng, edit lines: List<Line>, is_redated: Bool) {
   var opening = copy (rng.choice(lines.filter(line => line.kind == :opening)) else return)
   at = lines.find(opening) else panic("it's one of the lines")
+  var new_day: Text? = none
   if is_redated {
     opening.days_ago = max(lines[rng.below(lines.size)].days_ago + rng.below(3) - 1, 0)
+    new_day = scene.days_ago(opening.days_ago)
   }
 
   var amended = copy lines
@@ -237,12 +239,7 @@ fn correct_an_opening(edit rng: random.Rng, edit lines: List<Line>, is_redated: 
   most = opening.notes + books.max_notes - printed(lines)
   for notes in [fewest - 1, fewest, most + 1, most, fewest + [0, 2000, 10_000][rng.below(3)]] {
     amended[at].notes = notes
-    reply = if is_redated {
-      scene.redate(lines[at].id, notes, scene.days_ago(opening.days_ago))
-    } else {
-      scene.correct(lines[at].id, notes)
-    }
-
+    reply = scene.correct(lines[at].id, notes, new_day)
     if not (1 <= notes <= books.max_notes) {
       expect reply.status() == 400
     } else if makes_sense(amended) {

@@ -37,7 +37,7 @@ test "nothing is printed without a live order" {
     eve = open_for_business().eve
     expect print_notes(eve, 1, 1).status() == 404
     order_id = created(place_order(eve, 2027, batches: 2))
-    expect eve.post("/print-orders/{order_id}/cancel", "").status() == 204
+    expect scene.cancel_order(eve, order_id).status() == 204
     expect print_notes(eve, order_id, 1).status() == 409
   })
 }

@@ -175,6 +175,10 @@ pub fn place_order(
   economist.post("/print-orders", body.put("batches", batches).finish())
 }
 
+pub fn cancel_order(economist: TestClient, order_id: Int) -> Reply {
+  economist.post("/print-orders/{order_id}/cancel", "")
+}
+
 pub fn print_notes(
   economist: TestClient,
   order_id: Int,
@@ -200,13 +204,30 @@ pub fn void(movement_id: Int, client: TestClient = admin()) -> Reply {
   client.post("/movements/{movement_id}/void", "")
 }
 
-pub fn correct(movement_id: Int, notes: Int, client: TestClient = admin()) -> Reply {
-  client.post("/movements/{movement_id}/correct", json.object().put("notes", notes).finish())
+// Without a day, the opening keeps its own.
+pub fn correct(
+  movement_id: Int,
+  notes: Int,
+  day: Str? = none,
+  client: TestClient = admin(),
+) -> Reply {
+  var body = json.object().put("notes", notes)
+  if day is some(new_day) { body = body.put("day", new_day) }
+  client.post("/movements/{movement_id}/correct", body.finish())
 }
 
-pub fn redate(movement_id: Int, notes: Int, day: Str, client: TestClient = admin()) -> Reply {
-  body = json.object().put("notes", notes).put("day", day)
-  client.post("/movements/{movement_id}/correct", body.finish())
+fn all_records() -> List<Text> {
+  ["/movements", "/vaults", "/denominations/1/position"].map(path => admin().get(path).body)
+}
+
+// Expects a request to get that status and code, and to change no record. Returns its message.
+pub fn refused(status: Int, code: Str? = none, request: fn() -> Reply) -> Text {
+  before = all_records()
+  reply = request()
+  expect reply.status() == status
+  if code is some(wanted) { expect reply.text_at("code") == wanted }
+  expect all_records() == before
+  reply.text_at("error")
 }
 
 pub fn add_holiday(

@@ -128,7 +128,7 @@ test "the plan counts each of an order's notes once, as it's scheduled, printed 
     expect scene.void(to_west).status() == 200
     expect team.plan().unscheduled == 2000
 
-    expect team.eve.post("/print-orders/{id}/cancel", "").status() == 204
+    expect scene.cancel_order(team.eve, id).status() == 204
     canceled = team.plan()
     expect canceled.unscheduled == 0 and canceled.lack(south) == (23, 1500, 800, 27)
   })
