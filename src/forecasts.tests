@@ -320,6 +320,37 @@ test "each denomination's shortages use its own holidays" {
   })
 }
 
+test "each report gives a denomination its own holidays, and those that are for all" {
+  in_january(() => {
+    staff = scene.start_empty_books()
+    (eve, day, holiday) = (staff.eve, days_ago(364), days_ahead(10))
+    (tens, fives) = (1, created(scene.add_denomination(eve, 5)))
+    for id in [tens, fives] {
+      _ = created(scene.add_opening(eve, 63_500, day, denomination_id: id))
+      _ = created(scene.add_opening(eve, 46_500, day, branch_id: 1, denomination_id: id))
+      _ = created(scene.issue(staff.ann, bundles: 365, day, denomination_id: id))
+    }
+
+    _ = created(scene.add_holiday(eve, holiday, holiday, percent: 5))
+    _ = created(scene.add_holiday(eve, holiday, holiday, percent: 20, denomination_id: fives))
+
+    (proposal, short) = (eve.get("/proposal"), eve.get("/shortages"))
+    expect shortages(eve) == ["North {days_ahead(10)}", "North {days_ahead(101)}"]
+    for i, (id, peak, batches, needs, spare) in [
+      (fives, 120_000, 95, 11_000, 0),
+      (tens, 105_000, 78, 0, 4000),
+    ] {
+      expect proposal.int_at("items.{i}.denomination_id") == id
+      expect proposal.int_at("items.{i}.order.needed.peak") == peak
+      expect proposal.int_at("items.{i}.order.batches") == batches
+      expect short.int_at("items.{i}.denomination_id") == id
+
+      plan = eve.get("/denominations/{id}/supply-plan?days=30")
+      expect (plan.int_at("vaults.0.needs"), plan.int_at("vaults.0.spare")) == (needs, spare)
+    }
+  })
+}
+
 // ## Holidays that have just ended
 
 // 10,000 notes were circulating until 20 days ago, when a 20% holiday began and North issued all
@@ -395,6 +426,24 @@ test "starting stock that's worn doesn't count as wear, whenever it's sorted" {
     }
 
     expect life_and_batches(staff.eve) == (wanted, 774)
+  })
+}
+
+test "nothing is starting stock once circulation's opening is void" {
+  in_january(() => {
+    staff = scene.start_empty_books()
+    (eve, day) = (staff.eve, days_ago(99))
+    opening_id = created(scene.add_opening(eve, 1000, day))
+    _ = created(scene.add_opening(eve, 20_000, day, branch_id: 1))
+    _ = created(scene.issue(staff.ann, bundles: 100, day))
+    _ = created(scene.sort(staff.ann, created(scene.deposit(staff.ann, 1000, day)), 0, 1000, day))
+    expect eve.get("/denominations/1/life").body
+      == `{"days":1000,"source":"assumed","days_observed":100,"notes_worn":0,"notes_destroyed":0}`
+
+    expect scene.void(opening_id).status() == 200
+    expect eve.get("/denominations/1/life").body
+      == `{"days":900,"source":"measured","days_observed":100,`
+        + `"notes_worn":1000,"notes_destroyed":0}`
   })
 }
 

@@ -39,6 +39,27 @@ test "the journal can be narrowed, as to what's still to be sorted or received" 
   })
 }
 
+fn notes_on(page: Reply) -> List<Int> {
+  List.filled_by(page.int_at("items.size"), i => page.int_at("items.{i}.movement.notes"))
+}
+
+test "a cashier's pages skip another branch's movements, and the last has no `next`" {
+  scene.in_january(() => {
+    Staff { eve, ann, bo } = scene.start_empty_books()
+    _ = created(scene.add_opening(eve, 10_000, days_ago(10)))
+    for notes in 1..=5 {
+      _ = created(scene.deposit(ann, notes))
+      _ = created(scene.deposit(bo, notes * 10))
+    }
+
+    first = ann.get("/movements?limit=2")
+    second = ann.get("/movements?limit=2&after={first.text_at("next")}")
+    last = ann.get("/movements?limit=2&after={second.text_at("next")}")
+    expect notes_on(first) == [5, 4] and notes_on(second) == [3, 2] and notes_on(last) == [1]
+    expect not last.contains(`"next"`)
+  })
+}
+
 test "voiding every kind of movement, latest first, restores the books" {
   with_server(() => {
     staff = open_for_business()
@@ -94,6 +115,10 @@ test "a deposit is voided once or sorted, even if all are tried at the same time
 fn figures(economist: TestClient) -> List<Int> {
   position = economist.get("/denominations/1/position")
   ["printed", "in_circulation", "in_vaults.ready"].map(name => position.int_at(name))
+}
+
+fn vault_of(cashier: TestClient) -> Vault {
+  json.decode<Vault>(cashier.get("/vaults").json_at("items.0.notes"))
 }
 
 test "an admin corrects mistyped openings that later movements rest on" {
@@ -179,6 +204,31 @@ test "an admin corrects the days of openings that later movements rest on" {
     // This makes the deposit starting stock.
     _ = created(correct(live_id, 1_000_000, days_ago(5)))
     expect forecast(eve)[..4] == [1000, 6, 0, 7000]
+  })
+}
+
+test "an opening can move as far as the first day that needs its notes, but not past today" {
+  scene.in_january(() => {
+    Staff { eve, ann, bo } = scene.start_empty_books()
+    north_id = created(scene.add_opening(eve, 1000, days_ago(10), branch_id: 1))
+    south_id = created(scene.add_opening(eve, 1000, days_ago(10), branch_id: 2))
+    _ = created(scene.receive(bo, created(scene.ship(ann, 2, 300, days_ago(8))), days_ago(6)))
+    issue_id = created(scene.issue(bo, bundles: 3, day: days_ago(5)))
+
+    expect refused(409, "impossible_history", () => correct(north_id, 1000, days_ago(7)))
+      == "That would leave -300 ready notes in the vault on an earlier day."
+    _ = created(correct(north_id, 1000, days_ago(8)))
+    _ = created(correct(south_id, 1000, days_ago(0)))
+    expect (vault_of(ann).ready, vault_of(bo).ready) == (700, 1000)
+
+    // A day that hasn't come is refused before anything else is.
+    for id in [99, issue_id, north_id] {
+      _ = refused(400, () => correct(id, 1000, scene.days_ahead(1)))
+    }
+
+    _ = refused(404, () => correct(99, 1000, days_ago(0)))
+    _ = refused(409, "not_an_opening", () => correct(issue_id, 1000, days_ago(0)))
+    _ = refused(409, "already_void", () => correct(north_id, 1000, days_ago(0)))
   })
 }
 
@@ -286,10 +336,6 @@ fn open_both_branches() -> Staff {
   _ = created(scene.add_opening(staff.eve, 10_000, days_ago(10), branch_id: 1))
   _ = created(scene.add_opening(staff.eve, 5000, days_ago(10), branch_id: 2))
   staff
-}
-
-fn vault_of(cashier: TestClient) -> Vault {
-  json.decode<Vault>(cashier.get("/vaults").json_at("items.0.notes"))
 }
 
 fn circulating() -> Int { figures(scene.admin())[1] }
