@@ -9,7 +9,8 @@ import ./access { Cashier }
 import ./books { Count, Quantity }
 import ./denominations
 import ./directory
-import ./ledger { Entry }
+import ./entry { Entry }
+import ./ledger
 import ./movement { Movement }
 import ./wire
 

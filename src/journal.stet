@@ -6,7 +6,8 @@ import server/http { Created }
 import server/verbs { Verbs }
 import ./access { Admin, Viewer, Voider }
 import ./books { Quantity }
-import ./ledger { Entry, Status }
+import ./entry { Entry, Status }
+import ./ledger
 import ./movement { Kind }
 import ./wire { Paging }
 

@@ -7,28 +7,11 @@ import server/db { Tx }
 import server/row
 import ./access { Admin, Cashier, Economist, Voider }
 import ./books { Books, Count, Quantity, Vault }
-import ./movement { Kind, Movement, only_recalls_from_others }
+import ./entry { Entry, first_status }
+import ./movement { Movement, only_recalls_from_others }
 import ./refusals { Extremes, Lows, Refusal, Since }
+import ./voiding { Obstacle }
 import ./wire
-
-// A printing or a shipment is pending until it arrives, and a deposit until it's sorted.
-pub type Status = pending | done | void
-pub Status is Json
-pub Status is Row
-
-fn first_status(kind: Kind) -> Status {
-  if kind is :printing | :shipment | :deposit { :pending } else { :done }
-}
-
-pub data Entry is Json, Row {
-  id: Int,
-  status: Status,
-  movement: Movement,
-  recorded_by: Int,
-  recorded_at: Moment,
-  voided_by: Int?,
-  voided_at: Moment?,
-}
 
 data Supply is Row { id: Int, printed: Count, circulating: Count, destroyed: Count }
 pub data VaultRow is Json, Row { denomination_id: Int, branch_id: Int, notes: Vault }
@@ -235,59 +218,11 @@ fn add_entry(edit tx: Tx, account_id: Int, movement: Movement) -> Entry {
     """))
 }
 
-// Why a void is refused, whatever the books hold.
-type Obstacle = admins_only | already_void | too_late | settled | not_the_sender
-
-fn Obstacle.error(self) -> error.Error {
-  match self {
-    :admins_only => error.forbidden("Only an admin can void an opening or a printing.")
-    :already_void => error.conflict("It's already void.", code: "already_void")
-    :too_late => error.conflict(
-      "It was recorded before today, so only an admin can void it.",
-      code: "too_late",
-    )
-    :settled => error.conflict("Void its sorting or its arrival first.", code: "settled")
-    :not_the_sender => error.forbidden("Only the branch that sent it, or an admin, can void it.")
-  }
-}
-
-// `cashier_at` is the branch of the cashier who asks, or none for an admin.
-fn Entry.obstacle_to_void(self, cashier_at: Int?, today: Date) -> Obstacle? {
-  // It isn't void, and no sorting or arrival rests on it.
-  spec is_free = if @movement.kind is :printing | :shipment | :deposit {
-    @status == :pending
-  } else {
-    @status == :done
-  }
-
-  spec is_in_time = time.date(@recorded_at) >= today or (@movement.kind == :deposit and is_free)
-
-  claim if cashier_at is none {
-    (result is none) == is_free and result is none | some(:already_void | :settled)
-  }
-
-  claim if cashier_at is some(branch) {
-    (result is none) == (@movement.is_work_of(branch) and is_free and is_in_time)
-  }
-
-  (kind, is_cashier) = (@movement.kind, cashier_at is not none)
-  if is_cashier and kind is :opening | :printing { return :admins_only }
-  if @status == :void { return :already_void }
-
-  is_unsorted = kind == :deposit and @status == :pending
-  if is_cashier and time.date(@recorded_at) < today and not is_unsorted { return :too_late }
-  if @status != first_status(kind) { return :settled }
-
-  // A shipment's receiver is shown it too, but voiding it makes notes ready in the sender's vault.
-  if is_cashier and @movement.own_branch() != cashier_at { return :not_the_sender }
-  none
-}
-
 // Undoes a movement that was recorded by mistake. It stays in the journal, but counts for nothing.
 pub fn void(edit tx: Tx, voider: Voider, id: Int) -> Entry {
   // Nothing is undone unless this caller may void it.
   claim before refusals.undo(undone, _, _) {
-    any Entry.obstacle_to_void(judged, cashier_at, _) returned none {
+    any voiding.obstacle(judged, cashier_at, _) returned none {
       judged.movement == undone and cashier_at == voider.branch_id
     }
   }
@@ -303,7 +238,7 @@ pub fn void(edit tx: Tx, voider: Voider, id: Int) -> Entry {
 
   // Its status may have changed during the wait for the lock.
   entry.status = read_entry(edit tx, id).status
-  if entry.obstacle_to_void(voider.branch_id, wire.today()) is some(obstacle) {
+  if voiding.obstacle(entry, voider.branch_id, wire.today()) is some(obstacle) {
     fail obstacle.error()
   }
 

@@ -3,8 +3,9 @@ import keys
 import random
 import server/scenarios { Reply, wait }
 import ./books
-import ./scene { Staff, created, open_for_business, with_server }
 import ./life { Life }
+import ./movement { Kind }
+import ./scene { Staff, created, open_for_business, with_server }
 
 with scenarios
 with Keys, keys.KeyChecks = scene.secrets()

@@ -7,7 +7,8 @@ import server/verbs { Verbs }
 import ./access { Economist, Viewer }
 import ./books { Books, Quantity }
 import ./directory
-import ./ledger { Entry, VaultRow }
+import ./entry { Entry }
+import ./ledger { VaultRow }
 import ./movement { Movement }
 import ./wire { Paging }
 

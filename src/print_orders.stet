@@ -11,7 +11,8 @@ import ./access { Economist }
 import ./books { Count, Quantity }
 import ./denominations
 import ./directory
-import ./ledger { Entry }
+import ./entry { Entry }
+import ./ledger
 import ./movement { Movement }
 import ./schedule { Order }
 import ./wire { Paging, Year }

@@ -9,7 +9,8 @@ import server/verbs { Verbs }
 import ./access { Cashier }
 import ./books { Quantity }
 import ./directory
-import ./ledger { Entry }
+import ./entry { Entry }
+import ./ledger
 import ./movement { Movement }
 import ./wire
 
