@@ -9,7 +9,8 @@ import ./access { Admin, Cashier, Economist, Voider }
 import ./books { Books, Count, Quantity, Vault }
 import ./entry { Entry, first_status }
 import ./movement { Movement, only_recalls_from_others }
-import ./refusals { Extremes, Lows, Refusal, Since }
+import ./past { Period }
+import ./refusals { Refusal }
 import ./voiding { Obstacle }
 import ./wire
 
@@ -46,89 +47,8 @@ fn lock_books(edit tx: Tx, denomination_id: Int) -> Books {
 
 // This runs before the books are checked, so that how long a refusal takes doesn't say which check
 // made it.
-fn read_since(edit tx: Tx, movement: Movement, now: Books) -> Since {
-  Since {
-    circulation: extremes_since(edit tx, movement, now.circulating),
-    vault: lows_since(edit tx, movement, now),
-  }
-}
-
-fn extremes_since(edit tx: Tx, movement: Movement, circulating: Count) -> Extremes {
-  if movement.circulation_change() == 0 {
-    return Extremes { lowest: circulating, highest: circulating }  // The past makes no difference.
-  }
-
-  row.required(tx.one<Extremes>("""
-    select least(min(at_start), {circulating})::bigint as lowest,
-      greatest(max(at_start), {circulating})::bigint as highest
-    from (
-      select {circulating} - sum(sum(circulation_change)) over (order by day desc) as at_start
-      from {access.journal_for_ledger()}
-      where denomination_id = {movement.denomination_id} and day > {movement.day}
-        and status <> 'void'
-      group by day) days
-    """))
-}
-
-// What a movement adds to its own vault's ready notes.
-const ready_change: Sql = """
-  case
-    when kind in ('opening', 'arrival') then notes
-    when kind = 'sorting' then notes - worn
-    when kind in ('issue', 'shipment') then -notes
-    else 0 end
-  """
-
-fn lows_since(edit tx: Tx, movement: Movement, now: Books) -> Lows {
-  branch_id = movement.own_branch() else return Lows { ready: 0, worn: 0 }
-  vault = now.vault(branch_id)
-  if movement.kind is :printing | :deposit {
-    return Lows { ready: vault.ready, worn: vault.worn }  // The past makes no difference.
-  }
-
-  row.required(tx.one<Lows>("""
-    select least(min(ready), {vault.ready})::bigint as ready,
-      least(min(worn), {vault.worn})::bigint as worn
-    from (
-      select
-        {vault.ready} - sum(sum({ready_change})) over (order by day desc) as ready,
-        {vault.worn} - sum(sum(case
-          when kind = 'sorting' then worn
-          when kind = 'destruction' then -notes
-          else 0 end)) over (order by day desc) as worn
-      from {access.journal_for_ledger()}
-      where denomination_id = {movement.denomination_id} and day > {movement.day}
-        and coalesce(from_branch_id, branch_id) = {branch_id} and status <> 'void'
-      group by day) days
-    """))
-}
-
-// What an opening's place held at the end of each day that only one of it and an opening on `day`
-// would count on. Returns none if their days are the same.
-fn held_between(edit tx: Tx, opening: Movement, day: Date, now: Books) -> Extremes? {
-  if day == opening.day { return none }
-
-  (earlier, later) = (min(day, opening.day), max(day, opening.day))
-  branch_id = opening.branch_id
-
-  // The row that changes nothing gives the later day a figure, even if it has no movement.
-  row.required(tx.one<Extremes>("""
-    select min(at_start)::bigint as lowest, max(at_start)::bigint as highest
-    from (
-      select day, {now.held(opening.opened_place())} - sum(sum(change)) over (order by day desc)
-        as at_start
-      from (
-        select day, case
-          when {branch_id}::bigint is null then circulation_change
-          when coalesce(from_branch_id, branch_id) = {branch_id} then {ready_change}
-          else 0 end as change
-        from {access.journal_for_ledger()}
-        where denomination_id = {opening.denomination_id} and day > {earlier} and status <> 'void'
-        union all select {later}::date, 0) changes
-      group by day) days
-    where day <= {later}
-    having min(at_start) is not null and max(at_start) is not null
-    """))
+fn read_since(edit tx: Tx, movement: Movement, now: Books) -> Period {
+  past.since(edit tx, access.journal_for_ledger().read_only(), movement, now)
 }
 
 fn save_books(edit tx: Tx, denomination_id: Int, before: Books, after: Books) {
@@ -273,9 +193,9 @@ pub fn correct(edit tx: Tx, admin: Admin, id: Int, notes: Quantity, new_day: Dat
   if read_entry(edit tx, id).status == :void { fail Obstacle.already_void.error() }
 
   day = new_day else opening.day
-  since = read_since(edit tx, Movement { ..opening, day: max(day, opening.day) }, before)
-  between = held_between(edit tx, opening, day, before)
-  after = refusals.correct(opening, notes, day, before, since, between) catch refusal {
+  journal = access.journal_for_ledger().read_only()
+  periods = past.of_correction(edit tx, journal, opening, before, day)
+  after = refusals.correct(opening, notes, day, before, periods) catch refusal {
     fail refusal.in_full()
   }
 

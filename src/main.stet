@@ -42,7 +42,7 @@ claim before ledger.save_books(_, _, was, now) inside db.change {
     or (any refusals.undo(_, given, _) returned allowed {
       identical(given, was) and identical(allowed, now)
     })
-    or (any refusals.correct(_, _, _, given, _, _) returned allowed {
+    or (any refusals.correct(_, _, _, given, _) returned allowed {
       identical(given, was) and identical(allowed, now)
     })
 }

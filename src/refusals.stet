@@ -1,33 +1,18 @@
 // Whether the books allow a movement, a void or a correction, and how much a refusal tells.
 import error
-import sql { Row }
 import time { Date }
-import ./books { Books, Count, Place, Quantity, TooFew, Transfer }
+import ./books { Books, Place, Quantity, TooFew, Transfer }
 import ./movement { Movement }
+import ./past { Extremes, Period, Tracked, are_periods_of_correction }
 
-// The fewest and the most notes that a place has held at the end of some days.
-pub data Extremes { lowest: Int, highest: Int } where lowest <= highest
-pub Extremes is Row
-
-// The fewest notes that a movement's own vault has held. Its other places need no figure, since a
-// sorting or an arrival can't be dated before what it settles.
-pub data Lows { ready: Int, worn: Int }
-pub Lows is Row
-
-// These go by the end of each day from a movement's, and by now.
-pub data Since { circulation: Extremes, vault: Lows }
-
-// Each Int is how many notes that place would be left with on an earlier day.
 pub type Refusal =
-  | too_few(TooFew)
-  | ready_overdrawn(Int)
-  | worn_overdrawn(Int)
-  | impossible_history(Int)
+  | too_few(TooFew)                   // A place hasn't enough notes now.
+  | impossible_history(Tracked, Int)  // It would be left with that many on an earlier day.
 
-pub fn apply(movement: Movement, before: Books, since: Since) -> Books {
+pub fn apply(movement: Movement, before: Books, since: Period) -> Books {
   claim succeeds
     == (movement.notes <= before.held(movement.source())
-      and had_enough(movement, since.vault)
+      and had_enough(movement, since)
       and stays_possible(since.circulation, movement.circulation_change()))
   claim if succeeds { identical(result, movement.applied_to(before)) }
 
@@ -36,26 +21,25 @@ pub fn apply(movement: Movement, before: Books, since: Since) -> Books {
     has_enough = movement.notes <= before.held(movement.source())
     match refusal {
       :too_few(too_few) => movement.applied_to(before) fails found and found == too_few
-      :ready_overdrawn(left) => has_enough
+      :impossible_history(:ready, left) => has_enough
         and movement.source() is :ready(_)
-        and left == since.vault.ready - movement.notes < 0
-      :worn_overdrawn(left) => has_enough
+        and left == since.ready.lowest - movement.notes < 0
+      :impossible_history(:worn, left) => has_enough
         and movement.source() is :worn(_)
-        and left == since.vault.worn - movement.notes < 0
-      :impossible_history(_) => has_enough and had_enough(movement, since.vault)
+        and left == since.worn.lowest - movement.notes < 0
+      :impossible_history(:circulation, _) => has_enough and had_enough(movement, since)
     }
   }
 
   after = movement.applied_to(before) catch too_few { fail Refusal.too_few(too_few) }
-  check_lows(movement, since.vault, before, after)
-  check_history(since.circulation, after.circulating - before.circulating)
+  check_days_since(movement, since, before, after)
   after
 }
 
-pub fn undo(movement: Movement, before: Books, since: Since) -> Books {
+pub fn undo(movement: Movement, before: Books, since: Period) -> Books {
   claim succeeds
     == (movement.can_be_taken_back(before)
-      and could_do_without(movement, since.vault)
+      and could_do_without(movement, since)
       and stays_possible(since.circulation, -movement.circulation_change()))
   claim if succeeds { identical(result, movement.undone_from(before)) }
 
@@ -67,21 +51,20 @@ pub fn undo(movement: Movement, before: Books, since: Since) -> Books {
       :too_few(too_few) => not is_held
         and too_few.place == movement.place_in_the_way(before)
         and too_few.held == before.held(too_few.place)
-      :ready_overdrawn(left) => is_held
-        and not could_do_without(movement, since.vault)
+      :impossible_history(:ready, left) => is_held
+        and not could_do_without(movement, since)
         and ready > 0
-        and left == since.vault.ready - ready < 0
-      :worn_overdrawn(left) => is_held
+        and left == since.ready.lowest - ready < 0
+      :impossible_history(:worn, left) => is_held
         and worn > 0
-        and ready <= max(since.vault.ready, 0)
-        and left == since.vault.worn - worn < 0
-      :impossible_history(_) => is_held and could_do_without(movement, since.vault)
+        and ready <= max(since.ready.lowest, 0)
+        and left == since.worn.lowest - worn < 0
+      :impossible_history(:circulation, _) => is_held and could_do_without(movement, since)
     }
   }
 
   after = movement.undone_from(before) catch too_few { fail Refusal.too_few(too_few) }
-  check_lows(movement, since.vault, before, after)
-  check_history(since.circulation, after.circulating - before.circulating)
+  check_days_since(movement, since, before, after)
   after
 }
 
@@ -91,35 +74,39 @@ spec fn gained_on(on: Date, opening: Movement, notes: Int, day: Date) -> Int {
 }
 
 // Gives an opening another count and day. Only the difference in notes moves, since later movements
-// may rest on the others. `since` runs from the later of its two days, and `between` is what its
-// place held from the earlier until then.
+// may rest on the others.
 pub fn correct(
   opening: Movement,
   notes: Quantity,
   day: Date,
   before: Books,
-  since: Since,
-  between: Extremes?,
+  periods: [Period],
 ) -> Books {
-  proved require opening.kind == :opening and (between is none) == (day == opening.day)
+  proved require opening.kind == :opening and are_periods_of_correction(periods, opening.day, day)
 
   spec gained = notes - opening.notes
-  spec gained_between = gained_on(min(day, opening.day), opening, notes, day)
+  spec held_now = if opening.branch_id is some(branch) {
+    before.vault(branch).ready
+  } else {
+    before.circulating
+  }
+
   claim succeeds
     == (before.printed + gained <= books.max_notes
-      and if opening.branch_id is some(branch) {
-        min(before.vault(branch).ready, since.vault.ready) + gained >= 0
-      } else {
-        before.circulating + gained >= 0 and stays_possible(since.circulation, gained)
-      }
-      and if between is some(held) {
-        held.lowest + gained_between >= 0
-          and (opening.branch_id is not none or stays_possible(held, gained_between))
+      and held_now + gained >= 0
+      and every period in periods {
+        gained_then = gained_on(period.first_day, opening, notes, day)
+        if opening.branch_id is none {
+          stays_possible(period.circulation, gained_then)
+        } else {
+          period.ready.lowest + gained_then >= 0
+        }
       })
 
   // Moving it leaves no day between the two with fewer than no notes.
   claim every on: Date {
-    if succeeds and between is some(held) and min(day, opening.day) <= on < max(day, opening.day) {
+    if succeeds and min(day, opening.day) <= on < max(day, opening.day) {
+      held = if opening.branch_id is none { periods[1].circulation } else { periods[1].ready }
       held.lowest + gained_on(on, opening, notes, day) >= 0
     }
   }
@@ -143,59 +130,59 @@ pub fn correct(
     fail Refusal.too_few(too_few)
   }
 
-  // Between the two days, only the earlier opening counts.
-  change_between: Int = if day < opening.day { notes } else { -opening.notes }
-  if opened == :circulation {
-    check_history(since.circulation, change)
-    if between is some(held) { check_history(held, change_between) }
-  } else {
-    check_ready(since.vault.ready + change)
-    if between is some(held) { check_ready(held.lowest + change_between) }
+  // Each opening counts from its own day on.
+  for period in periods {
+    added: Int = if day <= period.first_day { notes } else { 0 }
+    removed: Int = if opening.day <= period.first_day { opening.notes } else { 0 }
+    check_past(if opened == :circulation { :circulation } else { :ready }, period, added - removed)
   }
 
   after
 }
 
-fn check_ready(lowest: Int) {
-  if lowest < 0 { fail Refusal.ready_overdrawn(lowest) }
-}
-
-spec fn had_enough(movement: Movement, lows: Lows) -> Bool {
+spec fn had_enough(movement: Movement, since: Period) -> Bool {
   match movement.kind {
-    :issue | :shipment => movement.notes <= lows.ready
-    :destruction => movement.notes <= lows.worn
+    :issue | :shipment => movement.notes <= since.ready.lowest
+    :destruction => movement.notes <= since.worn.lowest
     :opening | :printing | :arrival | :deposit | :sorting => true
   }
 }
 
-spec fn could_do_without(movement: Movement, lows: Lows) -> Bool {
+spec fn could_do_without(movement: Movement, since: Period) -> Bool {
   worn = movement.worn else 0
   match movement.kind {
-    :opening | :arrival => movement.branch_id is none or movement.notes <= lows.ready
-    :sorting => movement.notes - worn <= max(lows.ready, 0) and worn <= max(lows.worn, 0)
+    :opening | :arrival => movement.branch_id is none or movement.notes <= since.ready.lowest
+    :sorting =>
+      movement.notes - worn <= max(since.ready.lowest, 0) and worn <= max(since.worn.lowest, 0)
     :printing | :shipment | :issue | :deposit | :destruction => true
   }
-}
-
-// An old journal may already have a day below zero, so only a change that takes notes is refused.
-fn check_lows(movement: Movement, lows: Lows, before: Books, after: Books) {
-  branch = movement.own_branch() else return
-  (was, now) = (before.vault(branch), after.vault(branch))
-  (ready, worn) = (lows.ready + now.ready - was.ready, lows.worn + now.worn - was.worn)
-  if now.ready < was.ready and ready < 0 { fail Refusal.ready_overdrawn(ready) }
-  if now.worn < was.worn and worn < 0 { fail Refusal.worn_overdrawn(worn) }
 }
 
 spec fn stays_possible(since: Extremes, change: Int) -> Bool {
   change == 0 or (since.lowest + change >= 0 and since.highest + change <= books.max_notes)
 }
 
-// A change that's dated in the past alters what was circulating on each day since. The forecasts
-// read those figures, so they have to stay possible.
-fn check_history(since: Extremes, change: Int) {
-  if change == 0 { return }
-  for notes in [since.lowest + change, since.highest + change] {
-    if Count.of(notes) is none { fail Refusal.impossible_history(notes) }
+fn check_days_since(movement: Movement, since: Period, before: Books, after: Books) {
+  // An old journal may already have a day below zero, so a vault is only refused if it loses notes.
+  if movement.own_branch() is some(branch) {
+    (was, now) = (before.vault(branch), after.vault(branch))
+    if now.ready < was.ready { check_past(:ready, since, now.ready - was.ready) }
+    if now.worn < was.worn { check_past(:worn, since, now.worn - was.worn) }
+  }
+
+  check_past(:circulation, since, after.circulating - before.circulating)
+}
+
+// Refuses a change that would leave a place below zero on one of a period's days. The forecasts
+// read each day's circulation as a Count, so that can't go over the limit either.
+fn check_past(place: Tracked, period: Period, change: Int) {
+  if place == :circulation and change == 0 { return }
+
+  held = period.held(place)
+  for notes in [held.lowest + change, held.highest + change] {
+    if notes < 0 or (place == :circulation and notes > books.max_notes) {
+      fail Refusal.impossible_history(place, notes)
+    }
   }
 }
 
@@ -203,18 +190,16 @@ fn check_history(since: Extremes, change: Int) {
 pub fn Refusal.in_full(self) -> error.Error {
   match self {
     :too_few(too_few) => error.conflict(describe(too_few), code: "too_few_notes")
-    :ready_overdrawn(notes) => error.conflict(
-      "That would leave {notes} ready notes in the vault on an earlier day.",
-      code: "impossible_history",
-    )
-    :worn_overdrawn(notes) => error.conflict(
-      "That would leave {notes} worn notes in the vault on an earlier day.",
-      code: "impossible_history",
-    )
-    :impossible_history(notes) => error.conflict(
-      "That would leave {notes} notes in circulation on an earlier day.",
-      code: "impossible_history",
-    )
+    :impossible_history(place, notes) =>
+      error.conflict(describe_past(place, notes), code: "impossible_history")
+  }
+}
+
+fn describe_past(place: Tracked, notes: Int) -> error.Sentence {
+  match place {
+    :circulation => "That would leave {notes} notes in circulation on an earlier day."
+    :ready => "That would leave {notes} ready notes in the vault on an earlier day."
+    :worn => "That would leave {notes} worn notes in the vault on an earlier day."
   }
 }
 
@@ -235,14 +220,14 @@ fn describe(too_few: TooFew) -> error.Sentence {
 // a cashier could find the figure by backdating deposits, without ever having one recorded.
 pub fn Refusal.for_cashier(self, own_branch: Int) -> error.Error {
   if self is :too_few(too_few) and too_few.place.branch() == own_branch { return @in_full() }
-  if self is :ready_overdrawn(_) | :worn_overdrawn(_) { return @in_full() }
+  if self is :impossible_history(:ready | :worn, _) { return @in_full() }
   error.conflict(
     "That doesn't fit with the notes that have been in circulation since that day.",
     code: "impossible_circulation",
   )
 }
 
-fn told_to_cashier(branch: Int, movement: Movement, before: Books, since: Since) -> error.Error? {
+fn told_to_cashier(branch: Int, movement: Movement, before: Books, since: Period) -> error.Error? {
   _ = apply(movement, before, since) catch refusal { return refusal.for_cashier(branch) }
   none
 }
@@ -252,12 +237,13 @@ pub proof fn a_refusal_hides_other_figures(
   branch: Int,
   movement: Movement,
   one: Books,
-  since_one: Since,
+  since_one: Period,
   other: Books,
-  since_other: Since,
+  since_other: Period,
 ) {
   require movement.is_work_of(branch) and one.vault(branch) == other.vault(branch)
-  require since_one.vault == since_other.vault
+  require since_one.ready.lowest == since_other.ready.lowest
+  require since_one.worn.lowest == since_other.worn.lowest
 
   spec change = movement.circulation_change()
 
@@ -274,7 +260,7 @@ pub proof fn a_refusal_hides_other_figures(
   }
 }
 
-fn told_of_void(branch: Int, movement: Movement, before: Books, since: Since) -> error.Error? {
+fn told_of_void(branch: Int, movement: Movement, before: Books, since: Period) -> error.Error? {
   _ = undo(movement, before, since) catch refusal { return refusal.for_cashier(branch) }
   none
 }
@@ -284,12 +270,13 @@ pub proof fn a_refused_void_hides_other_figures(
   branch: Int,
   movement: Movement,
   one: Books,
-  since_one: Since,
+  since_one: Period,
   other: Books,
-  since_other: Since,
+  since_other: Period,
 ) {
   require movement.is_work_of(branch) and one.vault(branch) == other.vault(branch)
-  require since_one.vault == since_other.vault
+  require since_one.ready.lowest == since_other.ready.lowest
+  require since_one.worn.lowest == since_other.worn.lowest
 
   // The database keeps a pending shipment's notes in transit, and a destruction's destroyed.
   require if movement.kind is :shipment | :destruction {

@@ -1,4 +1,5 @@
 import keys
+import sql
 import server/db { Schema }
 import server/scenarios
 import server/test_db
