@@ -6,13 +6,14 @@ import server/http
 import server/verbs { Verbs }
 import ./access { Economist }
 import ./books { Books, Count, Vault }
+import ./calendar { days_after, days_between }
 import ./denominations { Denomination, FaceValue }
 import ./history { BranchTurnover, History }
 import ./holidays
 import ./ledger
 import ./life { Life }
 import ./print_orders
-import ./projection { Outlook, Season, days_between, demand, is_planned_for, parts_of_a_note }
+import ./projection { Outlook, Season, demand, is_planned_for, parts_of_a_note }
 import ./proposal { Proposal }
 import ./shortage { is_short_on }
 import ./wire
@@ -122,7 +123,7 @@ fn proposal_line(
     denomination_id: denomination.id,
     face_value: denomination.face_value,
     life: estimate,
-    peak_day: history.days_after(today, days_to_peak),
+    peak_day: days_after(today, days_to_peak),
     order,
   }
 }
@@ -240,7 +241,7 @@ fn shortages_among(
     vault = books.vault(branch.id)
     days = try shortage.days_until_short(vault.ready, branch.turnover, issued_by_all, outlook)
     Shortage {
-      short_on: history.days_after(today, days),
+      short_on: days_after(today, days),
       branch_id: branch.id,
       branch: branch.name,
       denomination_id: denomination.id,

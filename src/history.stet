@@ -4,6 +4,7 @@ import time { Date }
 import server/db { Tx }
 import ./access { Economist, Journal }
 import ./books { Count }
+import ./calendar { days_after }
 import ./life
 import ./shortage { Turnover }
 
@@ -15,10 +16,6 @@ pub data History {
 }
 
 data DayTotals is Row { day: Date, circulation_change: Int, worn: Count, destroyed: Count }
-
-pub fn days_after(day: Date, days: Int) -> Date {
-  day.plus_days(days) else panic("today is years away from the ends of the calendar")
-}
 
 fn window_start(today: Date) -> Date { days_after(today, 1 - life.window_days) }
 

@@ -2,7 +2,8 @@
 import sql { Row }
 import time { Date }
 import ./books { Count }
-import ./history { History, days_after }
+import ./calendar { count_days, days_after, days_between }
+import ./history { History }
 import ./policy { Growth, Margin }
 
 // Days on which circulation stands above its ordinary level.
@@ -13,7 +14,7 @@ pub Season is Row
 const days_to_return = 14
 
 fn Season.covers(self, day: Date, extra_days: Size) -> Bool {
-  @first_day <= day and day.day_number() - @last_day.day_number() <= extra_days
+  @first_day <= day and count_days(@last_day, day) <= extra_days
 }
 
 // Where seasons overlap, the highest applies. Each is taken to last `extra_days` longer.
@@ -48,8 +49,6 @@ pub data Outlook {
   baseline: Count,        // what circulates when there's no holiday
   uplifts: List<Margin>,  // for each day, starting with today
 } where 1 <= uplifts.size <= max_days
-
-pub spec fn days_between(from: Date, to: Date) -> Int { time.epoch_day(to) - time.epoch_day(from) }
 
 pub spec fn is_planned_for(day: Date, today: Date) -> Bool {
   today <= day and day.year <= today.year + 1

@@ -4,8 +4,8 @@ import keys { FakeKeys }
 import server/db { Schema }
 import server/scenarios { Reply, TestClient, as_user, move_clock }
 import server/test_db
+import ./calendar
 import ./database
-import ./history
 import ./main
 import ./wire
 
@@ -92,7 +92,7 @@ pub fn open_for_business() -> Staff {
   staff
 }
 
-pub fn days_ahead(days: Int) -> Text { "{history.days_after(wire.today(), days)}" }
+pub fn days_ahead(days: Int) -> Text { "{calendar.days_after(wire.today(), days)}" }
 pub fn days_ago(days: Int) -> Text { days_ahead(-days) }
 
 // Starts the body of a movement. Without a day, it's dated today by the scene's clock.

@@ -1,8 +1,7 @@
 // Shares out the vaults' spare notes among those that need them.
 import time { Date }
 import ./books { Quantity }
-import ./history { days_after }
-import ./projection { days_between }
+import ./calendar { days_after, days_between }
 import ./stock { Stock }
 
 pub data Shipment { from_branch_id: Int, to_branch_id: Int, notes: Size }

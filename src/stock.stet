@@ -3,8 +3,9 @@ import json { Json }
 import sql { Row }
 import time { Date }
 import ./books { Count, Quantity }
+import ./calendar { count_days, days_between }
 import ./directory { TransitDays }
-import ./projection { Outlook, days_between }
+import ./projection { Outlook }
 import ./shortage { Turnover, is_short_on }
 
 // A shipment or a printing that's in transit, or what's outstanding of an order's delivery.
@@ -36,7 +37,7 @@ fn due_each_day(awaited: [Awaited], horizon: Horizon) -> List<Int> {
 
   var due = List.filled(horizon.days + 1, 0)
   for item in awaited {
-    day = item.due_day.day_number() - horizon.today.day_number()
+    day = count_days(horizon.today, item.due_day)
     if 0 <= day <= horizon.days { due[day] += item.notes }
   }
 

@@ -1,4 +1,4 @@
-import ./history
+import ./calendar { days_after }
 import ./policy { Margin }
 
 const today = Date { year: 2027, month: 3, day: 1 }
@@ -14,7 +14,7 @@ fn vault(
   outlook = Outlook { circulating: 10_000, baseline: 10_000, uplifts: List.filled(31, no_uplift) }
   horizon = Horizon { today, days: 10, outlook, issued_by_all: issued }
   awaited = due.map(((day, notes)) => {
-    Awaited { branch_id: 1, due_day: history.days_after(today, day), notes }
+    Awaited { branch_id: 1, due_day: days_after(today, day), notes }
   })
 
   turnover = Turnover { issued, reusable, days: 1 }

@@ -1,6 +1,7 @@
 import keys
 import tasks
 import server/scenarios { TestClient }
+import ./calendar
 import ./scene {
   created, days_ago, days_ahead, place_order, print_notes, set_schedule, with_server,
 }
@@ -57,7 +58,7 @@ fn SupplyPlan.sent(self) -> List<(Int, Int, Size)> {
 
 fn SupplyPlan.spares(self) -> List<Size> { @vaults.map(vault => vault.spare) }
 
-fn from_today(day: Date?) -> Int? { (try day).day_number() - wire.today().day_number() }
+fn from_today(day: Date?) -> Int? { calendar.count_days(wire.today(), try day) }
 
 // Returns a vault's short day, its needs, what's unmet, and the day that it's still short.
 fn SupplyPlan.lack(self, branch_id: Int) -> (Int?, Int, Int, Int?) {
