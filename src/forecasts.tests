@@ -562,12 +562,12 @@ fn first_short_day(ready: Int, trades: [Trade]) -> Int? {
   days_trading = min((try trades.map(trade => trade.days_ago).max()) + 1, 365)
   recent = trades.filter(trade => trade.days_ago < 365)
 
-  // The stock is in parts of a note, so that a day's share of the year's trade is whole.
-  var stock = ready * days_trading
+  // What it has is in parts of a note, so that a day's share of the year's trade is whole.
+  var on_hand = ready * days_trading
   for day in 1..=671 {
-    stock -= recent.sum(trade => trade.issued)
-    if stock < 0 { return day }
-    stock += recent.sum(trade => trade.reusable)
+    on_hand -= recent.sum(trade => trade.issued)
+    if on_hand < 0 { return day }
+    on_hand += recent.sum(trade => trade.reusable)
   }
 
   none

@@ -2,37 +2,23 @@
 import sql { Row }
 import time { Date }
 import server/db { Tx }
-import ./access { Economist, Journal }
+import ./access { Economist }
 import ./books { Count }
 import ./calendar { days_after }
 import ./life
 import ./shortage { Turnover }
+import ./starting_stock
 
 pub data History {
   first_day: Date,
   circulation: List<Count>,  // at the end of each day from `first_day`, and so far today
   worn: Count,               // sorted as worn on those days, apart from starting stock
-  destroyed: Count,
+  destroyed: Count,          // on those days, and on any empty ones before them
 }
 
 data DayTotals is Row { day: Date, circulation_change: Int, worn: Count, destroyed: Count }
 
 fn window_start(today: Date) -> Date { days_after(today, 1 - life.window_days) }
-
-// The day of circulation's opening balance.
-fn opening_day(edit tx: Tx, journal: sql.Rows<Journal>) -> Date? {
-  tx.one<Date>("""
-    select day from {journal} where kind = 'opening' and status = 'done' and branch_id is null
-    """)
-}
-
-data StockDeposit is Row { deposit_id: Int }
-
-// The deposits that are dated on the opening's day. Their notes were in the vaults already, so
-// sorting them says nothing of how fast notes wear out or come back.
-fn starting_stock(journal: sql.Rows<Journal>, opened_on: Date?) -> sql.Rows<StockDeposit> {
-  "select id as deposit_id from {journal} where kind = 'deposit' and day = {opened_on}"
-}
 
 pub fn read(
   edit tx: Tx,
@@ -44,11 +30,11 @@ pub fn read(
   journal = access.live_journal(economist).where("denomination_id = {denomination_id}")
 
   // Before its opening balance, the journal doesn't know what was circulating.
-  opened_on = opening_day(edit tx, journal)
+  opened_on = starting_stock.opening_day(edit tx, journal)
   year_start = window_start(today)
   since = max(year_start, opened_on else year_start)
 
-  stock = starting_stock(journal, opened_on)
+  stock = starting_stock.deposits(journal, opened_on)
   totals = tx.all<DayTotals>("""
     select day, sum(circulation_change)::bigint as circulation_change,
       coalesce(sum(worn) filter (where deposit_id is null), 0)::bigint as worn,
@@ -63,18 +49,19 @@ pub fn read(
 fn replay(totals: [DayTotals], circulating: Count, since: Date, today: Date) -> History {
   by_day = Map.of(totals, each_day => (each_day.day, each_day))
   var level = circulating - totals.sum(each_day => each_day.circulation_change)
-  var circulation = List<Count>(), destroyed = 0
+  var circulation = List<Count>()
   for day in since.through(today) {
-    if by_day.get(day) is some(found) {
-      level += found.circulation_change
-      destroyed += found.destroyed
-    }
-
+    if by_day.get(day) is some(found) { level += found.circulation_change }
     if level > 0 or not circulation.is_empty() { circulation.push(level) }
   }
 
   first_day = days_after(today, 1 - circulation.size)
+
+  // These two start on different days on purpose. The life divides the circulation by the worn
+  // notes, so both have the same days. The destroyed notes are only shown, and include those of the
+  // empty days that the circulation leaves out.
   worn = totals.filter(found => first_day <= found.day <= today).sum(found => Int(found.worn))
+  destroyed = totals.filter(found => since <= found.day <= today).sum(found => Int(found.destroyed))
   History { first_day, circulation, worn, destroyed }
 }
 
@@ -89,7 +76,7 @@ pub fn turnovers(
   today: Date,
 ) -> List<BranchTurnover> {
   journal = access.live_journal(economist).where("denomination_id = {denomination_id}")
-  stock = starting_stock(journal, opening_day(edit tx, journal))
+  stock = starting_stock.deposits(journal, starting_stock.opening_day(edit tx, journal))
   trade = journal.where("""
     kind in ('issue', 'sorting')
       and not exists (select from {stock} where deposit_id = movement.settles_id)

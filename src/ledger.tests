@@ -116,7 +116,7 @@ fn circulating(lines: [Line], days_ago: Int) -> Int {
 }
 
 // Returns the notes that are in transit, ready, unsorted and worn.
-fn stock(lines: [Line], at: Int) -> List<Int> {
+fn vault_counts(lines: [Line], at: Int) -> List<Int> {
   worn = lines.filter(line => line.branch == at).sum(line => line.worn)
   gained = total(lines, :opening, at) + total(lines, :arrival, at) + total(lines, :sorting, at)
   [
@@ -130,7 +130,7 @@ fn stock(lines: [Line], at: Int) -> List<Int> {
 fn was_any_place_overdrawn(lines: [Line], days_ago: Int) -> Bool {
   by_then = lines.filter(line => line.days_ago >= days_ago)
   circulating(lines, days_ago) < 0
-    or (stock(by_then, 1) + stock(by_then, 2)).any(notes => notes < 0)
+    or (vault_counts(by_then, 1) + vault_counts(by_then, 2)).any(notes => notes < 0)
 }
 
 fn makes_sense(lines: [Line]) -> Bool {
@@ -147,8 +147,10 @@ fn life_of(lines: [Line]) -> Life {
   on_record = min((opened else 364) + 1, 365)
   levels = List.filled_by(on_record, days_ago => circulating(lines, days_ago))
   days_observed = (levels.find_last_where(notes => notes > 0) else -1) + 1
+
+  // A sorting of starting stock isn't trade.
   trade = lines.filter(
-    line => not lines.any(stock => stock.id == line.settles and stock.days_ago == opened)
+    line => not lines.any(sorted => sorted.id == line.settles and sorted.days_ago == opened)
   )
   worn = trade.filter(line => line.days_ago < days_observed).sum(line => line.worn)
   is_measured = days_observed >= 90 and worn > 0
@@ -214,7 +216,7 @@ fn expect_figures(staff: Staff, lines: [Line]) {
   for i in 0..vaults.int_at("items.size") {
     expect ["in_transit", "ready", "unsorted", "worn"].map(
       name => vaults.int_at("items.{i}.notes.{name}")
-    ) == stock(lines, vaults.int_at("items.{i}.branch_id"))
+    ) == vault_counts(lines, vaults.int_at("items.{i}.branch_id"))
   }
 }
 
@@ -233,7 +235,7 @@ fn correct_an_opening(edit rng: random.Rng, edit lines: List<Line>, is_redated: 
   amended[at] = opening
   held = amended.filter(line => line.days_ago <= opening.days_ago).map(line => {
     if opening.branch == 0 { return circulating(amended, line.days_ago) }
-    stock(amended.filter(other => other.days_ago >= line.days_ago), opening.branch)[1]
+    vault_counts(amended.filter(other => other.days_ago >= line.days_ago), opening.branch)[1]
   })
 
   fewest = opening.notes - (held.min() else panic("its own day is one of those"))

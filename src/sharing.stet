@@ -2,7 +2,7 @@
 import time { Date }
 import ./books { Quantity }
 import ./calendar { days_after, days_between }
-import ./stock { Stock }
+import ./runway { Runway }
 
 pub data Shipment { from_branch_id: Int, to_branch_id: Int, notes: Size }
 
@@ -30,26 +30,26 @@ spec fn is_date_of(date: Date?, days_ahead: Int?, today: Date) -> Bool {
   days_ahead is some(days) and days == days_between(today, day)
 }
 
-spec fn VaultPlan.reports(self, stock: Stock, bundle_size: Quantity, today: Date) -> Bool {
+spec fn VaultPlan.reports(self, runway: Runway, bundle_size: Quantity, today: Date) -> Bool {
   (@branch_id, @needs, @spare)
-      == (stock.branch_id, stock.needs(bundle_size), stock.spare(bundle_size))
-    and is_date_of(@short_on, stock.days_until_short(0), today)
+      == (runway.branch_id, runway.needs(bundle_size), runway.spare(bundle_size))
+    and is_date_of(@short_on, runway.days_until_short(0), today)
     and @unmet <= @needs
-    and is_date_of(@still_short_on, stock.days_until_short(@needs - @unmet), today)
+    and is_date_of(@still_short_on, runway.days_until_short(@needs - @unmet), today)
 }
 
-// `stocks` are in order of branch id, which is what settles a tie.
-pub fn plan(stocks: [Stock], bundle_size: Quantity, today: Date) -> Sharing {
-  require every i in 1..stocks.size { stocks[i - 1].branch_id < stocks[i].branch_id }
+// `runways` are in order of branch id, which is what settles a tie.
+pub fn plan(runways: [Runway], bundle_size: Quantity, today: Date) -> Sharing {
+  require every i in 1..runways.size { runways[i - 1].branch_id < runways[i].branch_id }
 
-  claim result.vaults.size == stocks.size
-  claim every i, vault in result.vaults { vault.reports(stocks[i], bundle_size, today) }
+  claim result.vaults.size == runways.size
+  claim every i, vault in result.vaults { vault.reports(runways[i], bundle_size, today) }
   claim every vault in result.vaults {
     vault.unmet == vault.needs - received(result.shipments, vault.branch_id)
   }
 
   // A sender would miss its notes on no day. That includes today, so they're all ready.
-  claim every sender in stocks {
+  claim every sender in runways {
     notes = sent(result.shipments, sender.branch_id)
     notes == 0 or every surplus in sender.surpluses { notes <= surplus }
   }
@@ -58,11 +58,11 @@ pub fn plan(stocks: [Stock], bundle_size: Quantity, today: Date) -> Sharing {
   claim (every vault in result.vaults { vault.unmet == 0 })
     or (every vault in result.vaults { sent(result.shipments, vault.branch_id) == vault.spare })
 
-  standings = stocks.map(stock => Standing {
-    branch_id: stock.branch_id,
-    short_in: stock.days_until_short(0),
-    needs: stock.needs(bundle_size),
-    spare: stock.spare(bundle_size),
+  standings = runways.map(runway => Standing {
+    branch_id: runway.branch_id,
+    short_in: runway.days_until_short(0),
+    needs: runway.needs(bundle_size),
+    spare: runway.spare(bundle_size),
   })
 
   (shipments, unmet) = share_out(standings)
@@ -74,7 +74,7 @@ pub fn plan(stocks: [Stock], bundle_size: Quantity, today: Date) -> Sharing {
         == (standings[at].branch_id, standings[at].needs, standings[at].spare, unmet[at])
     }
 
-    still_short_in = stocks[i].days_until_short(vault.needs - unmet[i])
+    still_short_in = runways[i].days_until_short(vault.needs - unmet[i])
     vaults.push(VaultPlan {
       branch_id: vault.branch_id,
       short_on: vault.short_in.map(days => days_after(today, days)),

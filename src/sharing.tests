@@ -25,11 +25,11 @@ test "ties go to the lower branch id" {
 }
 
 test "a vault is still short once what it's shipped runs out" {
-  stocks = [
-    Stock { branch_id: 4, transit_days: 1, surpluses: [0, -10, -20, -30] },
-    Stock { branch_id: 7, transit_days: 1, surpluses: [29, 29, 29, 29] },
+  runways = [
+    Runway { branch_id: 4, transit_days: 1, surpluses: [0, -10, -20, -30] },
+    Runway { branch_id: 7, transit_days: 1, surpluses: [29, 29, 29, 29] },
   ]
-  shared = plan(stocks, 10, Date { year: 2027, month: 3, day: 1 })
+  shared = plan(runways, 10, Date { year: 2027, month: 3, day: 1 })
   expect shared.shipments == [Shipment { from_branch_id: 7, to_branch_id: 4, notes: 20 }]
 
   vault = shared.vaults[0]

@@ -13,9 +13,9 @@ import ./holidays
 import ./ledger
 import ./print_orders
 import ./projection
+import ./runway { Awaited, Horizon, PlanDays, Runway }
 import ./sharing { Shipment, VaultPlan }
 import ./shortage { Turnover }
-import ./stock { Awaited, Horizon, PlanDays, Stock }
 import ./wire
 
 pub fn add_routes(edit router: http.Router<access.Login>) {
@@ -37,8 +37,8 @@ fn show_plan(economist: Economist, edit tx: Tx, id: Int, asked: Asked) -> Supply
   (scheduled, unscheduled) = unprinted(edit tx, economist, id)
   awaited = in_transit(edit tx, economist, id) + scheduled
 
-  stocks = read_stocks(edit tx, economist, id, awaited, today, asked.days)
-  shared = sharing.plan(stocks, bundle_size, today)
+  runways = read_runways(edit tx, economist, id, awaited, today, asked.days)
+  shared = sharing.plan(runways, bundle_size, today)
   SupplyPlan {
     vaults: shared.vaults,
     shipments: shared.shipments,
@@ -79,14 +79,14 @@ fn unprinted(edit tx: Tx, economist: Economist, denomination_id: Int) -> (List<A
 
 const no_trade = Turnover { issued: 0, reusable: 0, days: 1 }
 
-fn read_stocks(
+fn read_runways(
   edit tx: Tx,
   economist: Economist,
   id: Int,
   awaited: [Awaited],
   today: Date,
   days: PlanDays,
-) -> List<Stock> {
+) -> List<Runway> {
   books = ledger.read_books(edit tx, economist, id)
   past = history.read(edit tx, economist, id, books.circulating, today)
   seasons = holidays.seasons_of(edit tx, economist, id)
@@ -104,8 +104,8 @@ fn read_stocks(
     branch_id = branch.id.value
     ready = books.vault(branch_id).ready
     turnover = turnovers.get(branch_id) else no_trade
-    surpluses = stock.surpluses(ready, turnover, awaited_at.get(branch_id) else [], horizon)
-    Stock { branch_id, transit_days: branch.transit_days, surpluses }
+    surpluses = runway.surpluses(ready, turnover, awaited_at.get(branch_id) else [], horizon)
+    Runway { branch_id, transit_days: branch.transit_days, surpluses }
   })
 }
 

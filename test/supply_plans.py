@@ -142,13 +142,13 @@ class World:
         share = Fraction(vault.issued, sum(each.issued for each in self.vaults.values()) or 1)
         for_holiday = ceil(share * ceil(Fraction(self.circulating * 7, 1000)))
 
-        stock = vault.ready - sent + sum(notes for due, notes in incoming if due == 0)
+        on_hand = vault.ready - sent + sum(notes for due, notes in incoming if due == 0)
         for day in range(1, days + 1):
-            stock += sum(notes for due, notes in incoming if due == day)
-            stock -= Fraction(vault.issued, vault.days_traded)
-            if stock < (for_holiday if day == self.holiday else 0):
+            on_hand += sum(notes for due, notes in incoming if due == day)
+            on_hand -= Fraction(vault.issued, vault.days_traded)
+            if on_hand < (for_holiday if day == self.holiday else 0):
                 yield day
-            stock += Fraction(vault.reusable, vault.days_traded)
+            on_hand += Fraction(vault.reusable, vault.days_traded)
 
     def model_vault(self, branch, days):
         vault = self.vaults[branch]

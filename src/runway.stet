@@ -95,16 +95,17 @@ pub fn surpluses(
   left
 }
 
-pub data Stock { branch_id: Int, transit_days: TransitDays, surpluses: List<Int> }
+// `surpluses` has what the vault would have left over on each day, starting with today.
+pub data Runway { branch_id: Int, transit_days: TransitDays, surpluses: List<Int> }
   where not surpluses.is_empty()
 
-pub spec fn Stock.is_short(self, day: Int, shipped: Int) -> Bool {
+pub spec fn Runway.is_short(self, day: Int, shipped: Int) -> Bool {
   0 <= day < @surpluses.size
     and @surpluses[day] + (if day < @transit_days { 0 } else { shipped }) < 0
 }
 
 // Returns how many days from today it's first short, if `shipped` notes set out for it today.
-pub fn Stock.days_until_short(self, shipped: Size) -> Int? {
+pub fn Runway.days_until_short(self, shipped: Size) -> Int? {
   claim if result is some(day) { @is_short(day, shipped) }
   claim every day in 0..(result else @surpluses.size) { not @is_short(day, shipped) }
 
@@ -116,7 +117,7 @@ pub fn Stock.days_until_short(self, shipped: Size) -> Int? {
   none
 }
 
-pub fn Stock.needs(self, bundle_size: Quantity) -> Size {
+pub fn Runway.needs(self, bundle_size: Quantity) -> Size {
   // They're enough from their due day on, and a bundle fewer wouldn't be.
   claim result % bundle_size == 0
   claim every day in @transit_days..@surpluses.size { not @is_short(day, result) }
@@ -129,7 +130,7 @@ pub fn Stock.needs(self, bundle_size: Quantity) -> Size {
   max(-lowest, 0).round_up(bundle_size)
 }
 
-pub fn Stock.spare(self, bundle_size: Quantity) -> Size {
+pub fn Runway.spare(self, bundle_size: Quantity) -> Size {
   // It wouldn't miss them on any day, and would miss a bundle more.
   claim result % bundle_size == 0
   claim result == 0 or every surplus in @surpluses { result <= surplus }

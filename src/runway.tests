@@ -9,7 +9,7 @@ fn vault(
   due: [(Int, Quantity)] = [],
   issued: Size = 10,
   reusable: Size = 0,
-) -> Stock {
+) -> Runway {
   no_uplift: Margin = 0
   outlook = Outlook { circulating: 10_000, baseline: 10_000, uplifts: List.filled(31, no_uplift) }
   horizon = Horizon { today, days: 10, outlook, issued_by_all: issued }
@@ -18,7 +18,7 @@ fn vault(
   })
 
   turnover = Turnover { issued, reusable, days: 1 }
-  Stock { branch_id: 1, transit_days: 3, surpluses: surpluses(ready, turnover, awaited, horizon) }
+  Runway { branch_id: 1, transit_days: 3, surpluses: surpluses(ready, turnover, awaited, horizon) }
 }
 
 test "notes meet demand from their due day on, unless they're overdue" {
@@ -39,8 +39,8 @@ test "a vault needs whole bundles for its worst day, from when they could arrive
   expect [100, 99, 75, 74].map(ready => vault(ready).needs(25)) == [0, 25, 25, 50]
   expect vault(0, due: [(6, 1000)]).needs(25) == 50
   expect vault(0, due: [(3, 1000)]).needs(25) == 0
-  expect Stock { ..vault(0), transit_days: 10 }.needs(25) == 100
-  expect Stock { ..vault(0), transit_days: 11 }.needs(25) == 0
+  expect Runway { ..vault(0), transit_days: 10 }.needs(25) == 100
+  expect Runway { ..vault(0), transit_days: 11 }.needs(25) == 0
 }
 
 test "a vault can spare the whole bundles that it has ready, and wouldn't miss on any day" {
