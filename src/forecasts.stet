@@ -13,7 +13,7 @@ import ./holidays
 import ./ledger
 import ./life { Life }
 import ./print_orders
-import ./projection { Outlook, Season, demand, is_planned_for, parts_of_a_note }
+import ./projection { Outlook, Holiday, demand, is_planned_for, parts_of_a_note }
 import ./proposal { Proposal }
 import ./shortage { is_short_on }
 import ./wire
@@ -60,9 +60,9 @@ fn propose_for(
   id = denomination.id
   books = ledger.read_books(edit tx, economist, id)
   past = history.read(edit tx, economist, id, books.circulating, today)
-  seasons = holidays.seasons_of(edit tx, economist, id)
+  own_holidays = holidays.of_denomination(edit tx, economist, id)
   on_order = print_orders.outstanding(edit tx, economist, id, today.year + 1)
-  proposal_line(denomination, books, past, seasons, on_order, today)
+  proposal_line(denomination, books, past, own_holidays, on_order, today)
 }
 
 spec fn lacking(needed: proposal.Needed, books: Books, on_order: Int) -> Int {
@@ -73,13 +73,13 @@ fn proposal_line(
   denomination: Denomination,
   books: Books,
   past: History,
-  seasons: [Season],
+  own_holidays: [Holiday],
   on_order: Size,
   today: Date,
 ) -> ProposalLine {
   spec rules = denomination.policy
   spec growth = rules.yearly_growth_percent
-  spec ahead = projection.outlook(books.circulating, past, seasons, today)
+  spec ahead = projection.outlook(books.circulating, past, own_holidays, today)
 
   // The peak is enough for today, for each day through the end of next year, and for each holiday
   // that falls on one of those.
@@ -87,9 +87,9 @@ fn proposal_line(
   claim every day: Date {
     if is_planned_for(day, today) {
       (peak, days) = (result.order.needed.peak * parts_of_a_note, days_between(today, day))
-      peak >= demand(ahead.baseline, growth, days, 0) and every season in seasons {
-        if season.first_day <= day <= season.last_day {
-          peak >= demand(ahead.baseline, growth, days, season.uplift_percent)
+      peak >= demand(ahead.baseline, growth, days, 0) and every holiday in own_holidays {
+        if holiday.first_day <= day <= holiday.last_day {
+          peak >= demand(ahead.baseline, growth, days, holiday.uplift_percent)
         }
       }
     }
@@ -114,7 +114,7 @@ fn proposal_line(
 
   policy = denomination.policy
   estimate = life.estimate(past.circulation, past.worn, past.destroyed, policy.assumed_life_days)
-  outlook = projection.outlook(books.circulating, past, seasons, today)
+  outlook = projection.outlook(books.circulating, past, own_holidays, today)
   levels = outlook.levels(policy.yearly_growth_percent)
   order = proposal.propose(books, on_order, levels, estimate.days, policy)
   days_to_peak = levels.find(order.needed.peak) else panic("the peak is one of the levels")
@@ -135,7 +135,7 @@ pub proof fn shredding_changes_no_life_or_order(
   other: Books,
   past: History,
   destroyed: Count,
-  seasons: [Season],
+  own_holidays: [Holiday],
   on_order: Size,
   today: Date,
 ) {
@@ -143,8 +143,10 @@ pub proof fn shredding_changes_no_life_or_order(
   require proposal.usable(one, on_order) == proposal.usable(other, on_order)
 
   spec other_past = History { ..past, destroyed }
-  claim if proposal_line(denomination, one, past, seasons, on_order, today) returns first
-      and proposal_line(denomination, other, other_past, seasons, on_order, today) returns second {
+  claim if proposal_line(denomination, one, past, own_holidays, on_order, today) returns first
+      and proposal_line(
+        denomination, other, other_past, own_holidays, on_order, today,
+      ) returns second {
     first.life.days == second.life.days and first.order.notes == second.order.notes
   }
 }
@@ -186,12 +188,12 @@ fn shortages_of(
   // Nothing is read for another denomination.
   claim before ledger.read_books(_, _, asked) { asked == denomination.id }
   claim before history.read(_, _, asked, _, _) { asked == denomination.id }
-  claim before holidays.seasons_of(_, _, asked) { asked == denomination.id }
+  claim before holidays.of_denomination(_, _, asked) { asked == denomination.id }
   claim before history.turnovers(_, _, asked, _) { asked == denomination.id }
 
   // The holidays that were read are the ones that are planned for.
   claim before projection.outlook(_, _, given, _) {
-    any holidays.seasons_of(_, _, _) returned own { given == own }
+    any holidays.of_denomination(_, _, _) returned own { given == own }
   }
 
   claim before shortages_among(_, _, _, given, _) {
@@ -201,9 +203,9 @@ fn shortages_of(
   id = denomination.id
   books = ledger.read_books(edit tx, economist, id)
   past = history.read(edit tx, economist, id, books.circulating, today)
-  seasons = holidays.seasons_of(edit tx, economist, id)
+  own_holidays = holidays.of_denomination(edit tx, economist, id)
   branches = history.turnovers(edit tx, economist, id, today)
-  outlook = projection.outlook(books.circulating, past, seasons, today)
+  outlook = projection.outlook(books.circulating, past, own_holidays, today)
   shortages_among(branches, denomination, books, outlook, today)
 }
 

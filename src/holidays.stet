@@ -10,7 +10,7 @@ import server/verbs { Verbs }
 import ./access { Economist }
 import ./denominations
 import ./policy { Margin }
-import ./projection { Season }
+import ./projection { Holiday }
 import ./wire { Added, Name, Paging }
 
 pub fn add_routes(edit router: http.Router<access.Login>) {
@@ -28,7 +28,7 @@ data NewHoliday is Json {
   uplift_percent: Margin,
 }
 
-data Holiday is Json, Row {
+data CalendarEntry is Json, Row {
   id: Int,
   name: Text,
   denomination_id: Int?,
@@ -51,16 +51,17 @@ fn add(economist: Economist, edit tx: Tx, new: NewHoliday) -> Created<Added> {
     """)))
 }
 
-fn list(economist: Economist, paging: Paging) -> Page<Holiday> {
-  db.page<Holiday>(access.holidays(economist), "first_day, id", paging.page())
+fn list(economist: Economist, paging: Paging) -> Page<CalendarEntry> {
+  db.page<CalendarEntry>(access.holidays(economist), "first_day, id", paging.page())
 }
 
 fn remove(economist: Economist, edit tx: Tx, id: Int) {
   tx.must_change("delete from {access.holidays(economist)} where id = {id}")
 }
 
-pub fn seasons_of(edit tx: Tx, economist: Economist, denomination_id: Int) -> List<Season> {
-  tx.all<Season>("""
+// Returns the denomination's own holidays, and those that are for all.
+pub fn of_denomination(edit tx: Tx, economist: Economist, denomination_id: Int) -> List<Holiday> {
+  tx.all<Holiday>("""
     select first_day, last_day, uplift_percent from {access.holidays(economist)}
     where denomination_id is null or denomination_id = {denomination_id}
     """)

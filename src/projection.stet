@@ -7,35 +7,55 @@ import ./history { History }
 import ./policy { Growth, Margin }
 
 // Days on which circulation stands above its ordinary level.
-pub data Season { first_day: Date, last_day: Date, uplift_percent: Margin }
-pub Season is Row
+pub data Holiday { first_day: Date, last_day: Date, uplift_percent: Margin }
+pub Holiday is Row
+
+fn Holiday.falls_on(self, day: Date) -> Bool { @first_day <= day <= @last_day }
 
 // A holiday's notes may take this many days after it to come back.
 const days_to_return = 14
 
-fn Season.covers(self, day: Date, extra_days: Size) -> Bool {
-  @first_day <= day and count_days(@last_day, day) <= extra_days
+fn Holiday.has_notes_out_on(self, day: Date) -> Bool {
+  @first_day <= day and count_days(@last_day, day) <= days_to_return
 }
 
-// Where seasons overlap, the highest applies. Each is taken to last `extra_days` longer.
-fn uplift_on(seasons: [Season], day: Date, extra_days: Size = 0) -> Margin {
-  claim every season in seasons {
-    if season.first_day <= day and days_between(season.last_day, day) <= extra_days {
-      result >= season.uplift_percent
-    }
+// The same rule for claims, which don't share the code's.
+spec fn Holiday.may_have_notes_out(self, day: Date) -> Bool {
+  @first_day <= day and days_between(@last_day, day) <= 14
+}
+
+// How far above the baseline a day is projected to be.
+fn uplift_on(holidays: [Holiday], day: Date) -> Margin {
+  claim every holiday in holidays {
+    if holiday.first_day <= day <= holiday.last_day { result >= holiday.uplift_percent }
   }
 
-  claim result == 0 or any season in seasons {
-    season.first_day <= day
-      and days_between(season.last_day, day) <= extra_days
-      and result == season.uplift_percent
+  claim result == 0 or any holiday in holidays {
+    holiday.first_day <= day <= holiday.last_day and result == holiday.uplift_percent
   }
 
+  highest_uplift(holidays, holiday => holiday.falls_on(day))
+}
+
+// How far above the baseline today's circulation may be, for a holiday that's under way or has just
+// ended. This only decides where the projection starts.
+fn recent_uplift(holidays: [Holiday], today: Date) -> Margin {
+  claim every holiday in holidays {
+    if holiday.may_have_notes_out(today) { result >= holiday.uplift_percent }
+  }
+
+  claim result == 0 or any holiday in holidays {
+    holiday.may_have_notes_out(today) and result == holiday.uplift_percent
+  }
+
+  highest_uplift(holidays, holiday => holiday.has_notes_out_on(today))
+}
+
+// Where holidays overlap, their uplifts don't add up.
+fn highest_uplift(holidays: [Holiday], applies: fn(Holiday) -> Bool) -> Margin {
   var highest: Margin = 0
-  for season in seasons {
-    if season.covers(day, extra_days) and season.uplift_percent > highest {
-      highest = season.uplift_percent
-    }
+  for holiday in holidays {
+    if applies(holiday) and holiday.uplift_percent > highest { highest = holiday.uplift_percent }
   }
 
   highest
@@ -54,29 +74,29 @@ pub spec fn is_planned_for(day: Date, today: Date) -> Bool {
   today <= day and day.year <= today.year + 1
 }
 
-pub fn outlook(circulating: Count, past: History, seasons: [Season], today: Date) -> Outlook {
+pub fn outlook(circulating: Count, past: History, holidays: [Holiday], today: Date) -> Outlook {
   claim result.circulating == circulating
 
   // No more notes are expected back than a recent holiday accounts for, to the nearest note.
-  spec recent = uplift_on(seasons, today, extra_days: 14)
+  spec recent = recent_uplift(holidays, today)
   claim (result.baseline + 1) * (1000 + recent.units) > circulating * 1000
 
   // No uplift is counted twice. Today is only projected above what's out if that starts from the
   // count of an ordinary day. Otherwise the baseline has none of a recent holiday's notes.
   spec is_counted = any index, notes in past.circulation {
-    notes == result.baseline and not was_holiday(past, index, seasons)
+    notes == result.baseline and not was_holiday(past, index, holidays)
   }
 
   claim is_counted or level(result.baseline, 0, 0, result.uplifts[0]) <= circulating
-  claim is_counted or every season in seasons {
-    if season.may_have_notes_out(today) {
-      result.baseline * (1000 + season.uplift_percent.units) <= circulating * 1000
+  claim is_counted or every holiday in holidays {
+    if holiday.may_have_notes_out(today) {
+      result.baseline * (1000 + holiday.uplift_percent.units) <= circulating * 1000
     }
   }
 
   // The baseline is the latest ordinary day's circulation, if there is one, raised no further than
   // to today's without that holiday.
-  spec ordinary = last_ordinary_level(past, seasons) else 0
+  spec ordinary = last_ordinary_level(past, holidays) else 0
   claim result.baseline >= ordinary
   claim result.baseline == ordinary or result.baseline * (1000 + recent.units) <= circulating * 1000
 
@@ -87,43 +107,46 @@ pub fn outlook(circulating: Count, past: History, seasons: [Season], today: Date
 
   claim every day: Date {
     if is_planned_for(day, today) {
-      result.uplifts[days_between(today, day)] == uplift_on(seasons, day)
+      result.uplifts[days_between(today, day)] == uplift_on(holidays, day)
     }
   }
 
   last_day = Date { year: today.year + 1, month: 12, day: 31 }
-  still_out = uplift_on(seasons, today, days_to_return)
-  without_holiday = circulating * policy.whole / (policy.whole + still_out.units)
   Outlook {
     circulating,
-    baseline: max(last_ordinary_level(past, seasons) else without_holiday, without_holiday),
-    uplifts: today.through(last_day).map(day => uplift_on(seasons, day)),
+    baseline: find_baseline(circulating, past, holidays, today),
+    uplifts: today.through(last_day).map(day => uplift_on(holidays, day)),
   }
 }
 
-spec fn Season.may_have_notes_out(self, day: Date) -> Bool {
-  @first_day <= day and days_between(@last_day, day) <= 14
+// The latest ordinary day may be long ago, so this is never less than today's circulation without a
+// recent holiday's notes.
+fn find_baseline(circulating: Count, past: History, holidays: [Holiday], today: Date) -> Count {
+  uplift = recent_uplift(holidays, today)
+  without_holiday = circulating * policy.whole / (policy.whole + uplift.units)
+  ordinary = last_ordinary_level(past, holidays) else return without_holiday
+  max(ordinary, without_holiday)
 }
 
-spec fn was_holiday(past: History, index: Int, seasons: [Season]) -> Bool {
+spec fn was_holiday(past: History, index: Int, holidays: [Holiday]) -> Bool {
   day = time.date_of_epoch_day(time.epoch_day(past.first_day) + index)
-  any season in seasons { season.may_have_notes_out(day) }
+  any holiday in holidays { holiday.may_have_notes_out(day) }
 }
 
 // Projecting from a holiday, or from the days just after it, would count its peak twice.
-fn last_ordinary_level(past: History, seasons: [Season]) -> Count? {
+fn last_ordinary_level(past: History, holidays: [Holiday]) -> Count? {
   spec days = past.circulation.size
-  claim (result is none) == every index in 0..days { was_holiday(past, index, seasons) }
+  claim (result is none) == every index in 0..days { was_holiday(past, index, holidays) }
   claim every index, notes in past.circulation {
-    if not was_holiday(past, index, seasons)
-        and every later in index + 1..days { was_holiday(past, later, seasons) } {
+    if not was_holiday(past, index, holidays)
+        and every later in index + 1..days { was_holiday(past, later, holidays) } {
       result == notes
     }
   }
 
   for index, level in reverse past.circulation {
     day = days_after(past.first_day, index)
-    if not seasons.any(season => season.covers(day, days_to_return)) { return level }
+    if not holidays.any(holiday => holiday.has_notes_out_on(day)) { return level }
   }
 
   none
@@ -152,8 +175,8 @@ pub fn level(baseline: Count, growth: Growth, days_ahead: Int, uplift: Margin) -
   claim if growth >= 0 { result * 1000 >= baseline * (1000 + uplift.units) }
 
   trend = 365 * policy.whole + growth.units * days_ahead
-  season = policy.whole + uplift.units
-  baseline.mul_div(trend * season, 365 * policy.whole * policy.whole, :ceiling)
+  with_uplift = policy.whole + uplift.units
+  baseline.mul_div(trend * with_uplift, 365 * policy.whole * policy.whole, :ceiling)
     else panic("a Level fits in an Int")
 }
 

@@ -89,12 +89,12 @@ fn read_runways(
 ) -> List<Runway> {
   books = ledger.read_books(edit tx, economist, id)
   past = history.read(edit tx, economist, id, books.circulating, today)
-  seasons = holidays.seasons_of(edit tx, economist, id)
+  own_holidays = holidays.of_denomination(edit tx, economist, id)
   traders = history.turnovers(edit tx, economist, id, today)
   horizon = Horizon {
     today,
     days,
-    outlook: projection.outlook(books.circulating, past, seasons, today),
+    outlook: projection.outlook(books.circulating, past, own_holidays, today),
     issued_by_all: traders.sum(trader => Int(trader.turnover.issued)),
   }
 
