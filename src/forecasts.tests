@@ -2,6 +2,7 @@ import json
 import keys
 import random
 import server/scenarios { TestClient }
+import ./life { Life }
 import ./scene { created, days_ago, days_ahead, in_january, open_for_business, with_server }
 
 with scenarios

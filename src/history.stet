@@ -5,8 +5,8 @@ import server/db { Tx }
 import ./access { Economist }
 import ./books { Count }
 import ./calendar { days_after }
-import ./life
-import ./shortage { Turnover }
+import ./life { Life }
+import ./policy { AssumedLife }
 import ./starting_stock
 
 pub data History {
@@ -16,9 +16,14 @@ pub data History {
   destroyed: Count,          // on those days, and on any empty ones before them
 }
 
+pub fn History.life(self, assumed: AssumedLife) -> Life {
+  life.estimate(@circulation, @worn, @destroyed, assumed)
+}
+
 data DayTotals is Row { day: Date, circulation_change: Int, worn: Count, destroyed: Count }
 
-fn window_start(today: Date) -> Date { days_after(today, 1 - life.window_days) }
+// The first of the last 365 days.
+pub fn window_start(today: Date) -> Date { days_after(today, 1 - life.window_days) }
 
 pub fn read(
   edit tx: Tx,
@@ -63,35 +68,4 @@ fn replay(totals: [DayTotals], circulating: Count, since: Date, today: Date) -> 
   worn = totals.filter(found => first_day <= found.day <= today).sum(found => Int(found.worn))
   destroyed = totals.filter(found => since <= found.day <= today).sum(found => Int(found.destroyed))
   History { first_day, circulation, worn, destroyed }
-}
-
-pub data BranchTurnover is Row { id: Int, name: Text, turnover: Turnover }
-
-// A vault that traded before the last year has all of its days. Any other's run from its first
-// issue or sorting, so that a new branch's rates aren't spread over the time before it opened.
-pub fn turnovers(
-  edit tx: Tx,
-  economist: Economist,
-  denomination_id: Int,
-  today: Date,
-) -> List<BranchTurnover> {
-  journal = access.live_journal(economist).where("denomination_id = {denomination_id}")
-  stock = starting_stock.deposits(journal, starting_stock.opening_day(edit tx, journal))
-  trade = journal.where("""
-    kind in ('issue', 'sorting')
-      and not exists (select from {stock} where deposit_id = movement.settles_id)
-    """)
-  year_start = window_start(today)
-  tx.all<BranchTurnover>("""
-    select branch.id, branch.name, issued, reusable,
-      {today}::date + 1 - greatest({year_start}::date,
-        (select day from {trade} where branch_id = totals.branch_id order by day limit 1)) as days
-    from (
-      select branch_id,
-        coalesce(sum(notes) filter (where kind = 'issue'), 0)::bigint as issued,
-        coalesce(sum(notes - worn) filter (where kind = 'sorting'), 0)::bigint as reusable
-      from {trade} where day between {year_start} and {today}
-      group by branch_id) totals
-    join {access.branches()} on branch.id = totals.branch_id
-    """)
 }

@@ -15,14 +15,16 @@ import ./database
 import ./deliveries
 import ./denominations
 import ./directory
-import ./forecasts
 import ./holidays
 import ./journal
 import ./ledger
+import ./life_report
 import ./positions
 import ./print_orders
+import ./proposal_report
 import ./refusals
 import ./shipments
+import ./shortage_report
 import ./supply_plan
 
 // The books and the tokens only change in a transaction that has checked its caller's token.
@@ -57,7 +59,9 @@ fn add_routes(edit router: http.Router<access.Login>) {
   print_orders.add_routes(edit router)
   deliveries.add_routes(edit router)
   journal.add_routes(edit router)
-  forecasts.add_routes(edit router)
+  life_report.add_routes(edit router)
+  proposal_report.add_routes(edit router)
+  shortage_report.add_routes(edit router)
   supply_plan.add_routes(edit router)
   holidays.add_routes(edit router)
   router.health("/healthz", () => true)

@@ -5,17 +5,15 @@ import server/db { Tx }
 import server/http
 import server/verbs { Verbs }
 import ./access { Economist }
+import ./basis
 import ./deliveries
 import ./denominations
 import ./directory
-import ./history
-import ./holidays
-import ./ledger
 import ./print_orders
-import ./projection
 import ./runway { Awaited, Horizon, PlanDays, Runway }
 import ./sharing { Shipment, VaultPlan }
 import ./shortage { Turnover }
+import ./trade
 import ./wire
 
 pub fn add_routes(edit router: http.Router<access.Login>) {
@@ -87,22 +85,15 @@ fn read_runways(
   today: Date,
   days: PlanDays,
 ) -> List<Runway> {
-  books = ledger.read_books(edit tx, economist, id)
-  past = history.read(edit tx, economist, id, books.circulating, today)
-  own_holidays = holidays.of_denomination(edit tx, economist, id)
-  traders = history.turnovers(edit tx, economist, id, today)
-  horizon = Horizon {
-    today,
-    days,
-    outlook: projection.outlook(books.circulating, past, own_holidays, today),
-    issued_by_all: traders.sum(trader => Int(trader.turnover.issued)),
-  }
+  own = basis.read(edit tx, economist, id, today)
+  traded = trade.read(edit tx, economist, id, today)
+  horizon = Horizon { today, days, outlook: own.outlook(), issued_by_all: traded.issued_by_all }
 
-  turnovers = Map.of(traders, trader => (trader.id, trader.turnover))
+  turnovers = Map.of(traded.branches, branch => (branch.id, branch.turnover))
   awaited_at = awaited.group_by(item => item.branch_id)
   directory.all_branches(edit tx).map(branch => {
     branch_id = branch.id.value
-    ready = books.vault(branch_id).ready
+    ready = own.books.vault(branch_id).ready
     turnover = turnovers.get(branch_id) else no_trade
     surpluses = runway.surpluses(ready, turnover, awaited_at.get(branch_id) else [], horizon)
     Runway { branch_id, transit_days: branch.transit_days, surpluses }
