@@ -8,7 +8,8 @@ import server/verbs { Verbs }
 import ./access { Economist }
 import ./books { Count }
 import ./directory
-import ./schedule { Delivery, Line, Order, Schedule }
+import ./print_orders { PrintOrder }
+import ./schedule { Delivery, Line, Schedule }
 import ./wire
 
 pub fn add_routes(edit router: http.Router<access.Login>) {
@@ -25,12 +26,7 @@ data DeliveryRow is Row { order_id: Int, delivery: Delivery }
 fn replace_schedule(economist: Economist, edit tx: Tx, id: Int, new: NewSchedule) -> Lines {
   check_deliveries(edit tx, new.items)
 
-  // Rival schedules take turns on this lock, as do the order's printings and its cancellation.
-  order = error.found(tx.find_for_update<Order>(access.print_orders(economist), id))
-  if order.is_canceled {
-    fail error.conflict("That order was canceled.", code: "canceled")
-  }
-
+  order = error.found(print_orders.lock_uncanceled(edit tx, economist, id))
   if new.items.sum(delivery => Int(delivery.notes)) > order.notes {
     fail error.conflict("That order is for only {order.notes} notes.", code: "over_order")
   }
@@ -38,7 +34,7 @@ fn replace_schedule(economist: Economist, edit tx: Tx, id: Int, new: NewSchedule
   rows = access.deliveries(economist)
   tx.execute("delete from {rows} where order_id = {id}")
   _ = tx.insert_all(rows, new.items.map(delivery => DeliveryRow { order_id: id, delivery }))
-  show_schedule(economist, edit tx, id)
+  Lines { items: read(edit tx, economist, order).lines }
 }
 
 fn check_deliveries(edit tx: Tx, items: [Delivery]) {
@@ -51,13 +47,13 @@ fn check_deliveries(edit tx: Tx, items: [Delivery]) {
 }
 
 fn show_schedule(economist: Economist, edit tx: Tx, id: Int) -> Lines {
-  order = error.found(tx.find<Order>(access.print_orders(economist), id))
+  order = error.found(tx.find<PrintOrder>(access.print_orders(economist), id))
   Lines { items: read(edit tx, economist, order).lines }
 }
 
 data Printed is Row { branch_id: Int, notes: Count }
 
-pub fn read(edit tx: Tx, economist: Economist, order: Order) -> Schedule {
+pub fn read(edit tx: Tx, economist: Economist, order: PrintOrder) -> Schedule {
   listed = tx.all<Delivery>("""
     select to_branch_id, due_day, notes from {access.deliveries(economist)}
     where order_id = {order.id} order by due_day, to_branch_id

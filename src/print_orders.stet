@@ -14,7 +14,6 @@ import ./directory
 import ./entry { Entry }
 import ./ledger
 import ./movement { Movement }
-import ./schedule { Order }
 import ./wire { Paging, Year }
 
 pub fn add_routes(edit router: http.Router<access.Login>) {
@@ -24,7 +23,19 @@ pub fn add_routes(edit router: http.Router<access.Login>) {
   router.change("POST /printings", add_printing)
 }
 
-data PrintOrder is Json, Row {
+// An order as it's stored. What has been printed is read from the journal, so the two can't
+// disagree.
+pub data PrintOrder is Row {
+  id: Int,
+  denomination_id: Int,
+  year: Int,
+  notes: Quantity,
+  is_canceled: Bool,
+}
+
+// The JSON of an order. The code works from a PrintOrder, since a void doesn't wait for the order's
+// lock, and could make `printed` stale by the next statement.
+data OrderReply is Json, Row {
   id: Int,
   denomination_id: Int,
   year: Int,
@@ -33,8 +44,7 @@ data PrintOrder is Json, Row {
   is_canceled: Bool,
 }
 
-// What has been printed is read from the journal, so the two can't disagree.
-fn orders(economist: Economist) -> sql.Rows<PrintOrder> {
+fn with_printed(economist: Economist) -> sql.Rows<OrderReply> {
   """
     select id, denomination_id, year, notes, is_canceled,
       (select coalesce(sum(movement.notes), 0)::bigint from {access.live_journal(economist)}
@@ -43,32 +53,48 @@ fn orders(economist: Economist) -> sql.Rows<PrintOrder> {
     """
 }
 
-// Returns how many notes the printer still owes for `year` and the years before it.
-pub fn outstanding(edit tx: Tx, economist: Economist, denomination_id: Int, year: Int) -> Size {
+// Returns how many notes are still to be printed for `year` and the years before it.
+pub fn unprinted_through(
+  edit tx: Tx,
+  economist: Economist,
+  denomination_id: Int,
+  year: Int,
+) -> Size {
   row.required(tx.one<Size>("""
-    select coalesce(sum(notes - printed), 0)::bigint from {orders(economist)} placed
+    select coalesce(sum(notes - printed), 0)::bigint from {with_printed(economist)} placed
     where denomination_id = {denomination_id} and year <= {year} and not is_canceled
     """))
 }
 
 // Returns the orders, of any year, that the printer still owes some notes of.
-pub fn unfinished(edit tx: Tx, economist: Economist, denomination_id: Int) -> List<Order> {
-  tx.all<Order>("""
-    select id, notes, is_canceled from {orders(economist)} placed
+pub fn unfinished(edit tx: Tx, economist: Economist, denomination_id: Int) -> List<PrintOrder> {
+  tx.all<PrintOrder>("""
+    select id, denomination_id, year, notes, is_canceled from {with_printed(economist)} placed
     where denomination_id = {denomination_id} and printed < notes and not is_canceled
     """)
 }
 
-fn list(economist: Economist, paging: Paging) -> Page<PrintOrder> {
-  db.page<PrintOrder>(orders(economist), "id", paging.page())
+// An order's printings, its schedules and its cancellation take turns on this lock. Returns none if
+// there's no such order, and fails if it's canceled.
+pub fn lock_uncanceled(edit tx: Tx, economist: Economist, id: Int) -> PrintOrder? {
+  order = try tx.find_for_update<PrintOrder>(access.print_orders(economist), id)
+  if order.is_canceled {
+    fail error.conflict("That order was canceled.", code: "canceled")
+  }
+
+  order
+}
+
+fn list(economist: Economist, paging: Paging) -> Page<OrderReply> {
+  db.page<OrderReply>(with_printed(economist), "id", paging.page())
 }
 
 data NewOrder is Json { denomination_id: Int, year: Year, batches: Quantity }
 
-fn place(economist: Economist, edit tx: Tx, new: NewOrder) -> Created<PrintOrder> {
+fn place(economist: Economist, edit tx: Tx, new: NewOrder) -> Created<OrderReply> {
   batch_size = denominations.find(edit tx, new.denomination_id).policy.batch_size
   notes = wire.notes_in(new.batches, batch_size)
-  Created(row.required(tx.execute_one<PrintOrder>("""
+  Created(row.required(tx.execute_one<OrderReply>("""
     insert into {access.print_orders(economist)} (denomination_id, year, notes)
     values ({new.denomination_id}, {new.year}, {notes}) returning *, 0 as printed
     """)))
@@ -80,20 +106,16 @@ fn cancel(economist: Economist, edit tx: Tx, id: Int) {
 }
 
 data NewPrinting is Json { order_id: Int, to_branch_id: Int, notes: Quantity, day: Date? }
-data OrderId is Row { id: Int }
 
 fn add_printing(economist: Economist, edit tx: Tx, new: NewPrinting) -> Created<Entry> {
   directory.require_branch(edit tx, new.to_branch_id)
-
-  // The lock has a statement of its own, so that the next one sees printings that it waited for.
-  _ = tx.find_for_update<OrderId>(access.print_orders(economist), new.order_id)
+  order = lock_uncanceled(edit tx, economist, new.order_id)
     else fail error.not_found("There's no such order.")
-  order = row.required(tx.find<PrintOrder>(orders(economist), new.order_id))
-  if order.is_canceled {
-    fail error.conflict("That order was canceled.", code: "canceled")
-  }
 
-  left = order.notes - order.printed
+  // This is a statement of its own, so that it sees the printings that the lock waited for.
+  left = row.required(tx.one<Int>("""
+    select notes - printed from {with_printed(economist)} placed where id = {order.id}
+    """))
   if new.notes > left {
     fail error.conflict("That order has only {left} notes left to print.", code: "over_order")
   }

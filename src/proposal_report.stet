@@ -35,7 +35,7 @@ fn show_proposal(economist: Economist, edit tx: Tx) -> YearProposal {
   var items = List<ProposalLine>()
   for denomination in denominations.all(edit tx) {
     own = basis.read(edit tx, economist, denomination.id, today)
-    on_order = print_orders.outstanding(edit tx, economist, denomination.id, today.year + 1)
+    on_order = print_orders.unprinted_through(edit tx, economist, denomination.id, today.year + 1)
     items.push(proposal_line(denomination, own, on_order))
   }
 

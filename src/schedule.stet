@@ -3,8 +3,8 @@ import json { Json }
 import sql { Row }
 import time { Date }
 import ./books { Count, Quantity }
+import ./print_orders { PrintOrder }
 
-pub data Order is Row { id: Int, notes: Quantity, is_canceled: Bool }
 pub data Delivery is Json, Row { to_branch_id: Int, due_day: Date, notes: Quantity }
 pub data Line is Json { to_branch_id: Int, due_day: Date, notes: Quantity, outstanding: Count }
 
@@ -31,7 +31,7 @@ spec fn unfilled(deliveries: [Delivery], at: Int, printed: Map<Int, Count>) -> I
 }
 
 // `deliveries` are in the order that they're listed, and `printed` has each branch's printings.
-pub fn fill(order: Order, deliveries: [Delivery], printed: Map<Int, Count>) -> Schedule {
+pub fn fill(order: PrintOrder, deliveries: [Delivery], printed: Map<Int, Count>) -> Schedule {
   require printed.values().sum() <= order.notes
 
   spec owed = if order.is_canceled { 0 } else { order.notes - printed.values().sum() }

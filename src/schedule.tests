@@ -5,7 +5,8 @@ fn left_after(printings: [(Int, Count)], is_canceled: Bool = false) -> List<Coun
     Delivery { to_branch_id, due_day: Date { year: 2027, month: 3, day }, notes }
   })
 
-  filled = fill(Order { id: 1, notes: 5000, is_canceled }, deliveries, Map.of_pairs(printings))
+  order = PrintOrder { id: 1, denomination_id: 1, year: 2027, notes: 5000, is_canceled }
+  filled = fill(order, deliveries, Map.of_pairs(printings))
   filled.lines.map(line => line.outstanding) + [filled.unscheduled]
 }
 
