@@ -131,8 +131,15 @@ pub spec fn Movement.is_work_of(self, branch: Int) -> Bool {
   }
 }
 
+// These claims say when it succeeds and what it does. The two proofs below it say what follows.
 pub fn Movement.applied_to(self, before: Books) -> Books {
   claim succeeds == (@notes <= before.held(@source()))
+
+  // Only ready notes can be issued. The claim above goes by `Books.held`, as the code does, so it
+  // wouldn't notice if that counted other notes as ready.
+  claim if @kind == :issue and @branch_id is some(branch) {
+    succeeds == (@notes <= before.vault(branch).ready)
+  }
 
   // A refusal says what's left there, which for a sorting may be after its reusable notes have
   // gone.
@@ -153,78 +160,82 @@ pub fn Movement.applied_to(self, before: Books) -> Books {
     result.circulating == before.circulating + @circulation_change()
   }
 
-  // All that a cashier can do to another branch's vault is to send it notes.
-  claim every own: Int {
-    every other: Int {
-      if succeeds and @is_work_of(own) and other != own {
-        (was, now) = (before.vault(other), result.vault(other))
-        now.in_transit >= was.in_transit and now == Vault { ..was, in_transit: now.in_transit }
-      }
-    }
-  }
-
-  // An issue succeeds just when the vault has enough ready notes, whatever else it holds.
-  claim if @kind == :issue and @branch_id is some(branch) {
-    succeeds == (@notes <= before.vault(branch).ready)
-  }
-
-  // A deposit makes no note ready, in any vault.
-  claim every branch: Int {
-    if succeeds and @kind == :deposit { result.vault(branch).ready == before.vault(branch).ready }
-  }
-
-  // Notes only stop being unsorted by being sorted, and only the reusable ones become ready.
-  claim every branch: Int {
-    if succeeds and @kind != :sorting {
-      result.vault(branch).unsorted >= before.vault(branch).unsorted
-    }
-  }
-
-  claim if succeeds and @branch_id is some(branch) and @worn is some(worn) {
-    result.vault(branch).ready == before.vault(branch).ready + @notes - worn
-  }
-
-  // Notes that are sent go into transit. No vault's ready notes rise, and the sender's fall.
-  claim every branch: Int {
-    if succeeds and @kind is :printing | :shipment {
-      (was, now) = (before.vault(branch), result.vault(branch))
-      now.in_transit == was.in_transit + (if @branch_id == branch { @notes } else { 0 })
-        and now.ready == was.ready - (if @from_branch_id == branch { @notes } else { 0 })
-    }
-  }
-
-  // They only leave transit by arriving where they were sent, and are then ready there alone.
-  claim every branch: Int {
-    if succeeds and @kind != :arrival {
-      result.vault(branch).in_transit >= before.vault(branch).in_transit
-    }
-  }
-
-  claim every branch: Int {
-    if succeeds and @kind == :arrival {
-      (was, now) = (before.vault(branch), result.vault(branch))
-      arrived = if @branch_id == branch { @notes } else { 0 }
-      now.in_transit == was.in_transit - arrived and now.ready == was.ready + arrived
-    }
-  }
-
-  // Nothing else makes a note ready.
-  claim every branch: Int {
-    if succeeds and result.vault(branch).ready > before.vault(branch).ready {
-      @branch_id == branch and @kind is :opening | :arrival | :sorting
-    }
-  }
-
-  // Worn notes only leave for the shredder.
-  claim every branch: Int {
-    if succeeds {
-      before.vault(branch).worn - result.vault(branch).worn <= result.destroyed - before.destroyed
-    }
-  }
-
   var after = copy before
   for transfer in @transfers() { after.apply(transfer) }
   after
+}
+
+pub proof fn a_cashier_only_sends_to_others(
+  movement: Movement,
+  before: Books,
+  own: Int,
+  other: Int,
+) {
+  require movement.is_work_of(own) and other != own
+
+  // All that a cashier can do to another branch's vault is to send it notes.
+  claim if movement.applied_to(before) returns after {
+    (was, now) = (before.vault(other), after.vault(other))
+    now.in_transit >= was.in_transit and now == Vault { ..was, in_transit: now.in_transit }
+  }
+
+  vault_follows_transfers(movement, before, other)
+}
+
+// How notes may come to each place in any one vault, and leave it.
+pub proof fn notes_skip_no_stage(movement: Movement, before: Books, after: Books, branch: Int) {
+  require movement.applied_to(before) returns applied and identical(applied, after)
+
+  spec kind = movement.kind
+  spec was = before.vault(branch)
+  spec now = after.vault(branch)
+  spec sent_here = if movement.branch_id == branch { movement.notes } else { 0 }
+  spec sent_away = if movement.from_branch_id == branch { movement.notes } else { 0 }
+
+  // In transit: notes that are sent go into transit, and the sender's ready notes fall. They only
+  // leave transit by arriving where they were sent, and are then ready there alone.
+  claim if kind is :printing | :shipment {
+    now.in_transit == was.in_transit + sent_here and now.ready == was.ready - sent_away
+  }
+
+  claim if kind != :arrival { now.in_transit >= was.in_transit }
+  claim if kind == :arrival {
+    now.in_transit == was.in_transit - sent_here and now.ready == was.ready + sent_here
+  }
+
+  // Unsorted: a deposit makes no note ready. Notes only stop being unsorted by being sorted, and
+  // only the reusable ones become ready.
+  claim if kind == :deposit { now.ready == was.ready }
+  claim if kind != :sorting { now.unsorted >= was.unsorted }
+  claim if movement.branch_id == branch and movement.worn is some(worn) {
+    now.ready == was.ready + movement.notes - worn
+  }
+
+  // Ready: nothing else makes a note ready, but for an opening.
+  claim if now.ready > was.ready {
+    movement.branch_id == branch and kind is :opening | :arrival | :sorting
+  }
+
+  // Worn: these only leave for the shredder.
+  claim was.worn - now.worn <= after.destroyed - before.destroyed
+
+  vault_follows_transfers(movement, before, branch)
+}
+
+spec fn Movement.gain(self, place: Place) -> Int {
+  @transfers().sum(transfer => books.gain(transfer, place))
+}
+
+// Spells out what `applied_to` claims of every place, for one vault and the shredder.
+proof fn vault_follows_transfers(movement: Movement, before: Books, branch: Int) {
+  claim if movement.applied_to(before) returns after {
+    after.held(:transit(branch)) == before.held(:transit(branch)) + movement.gain(:transit(branch))
+      and after.held(:ready(branch)) == before.held(:ready(branch)) + movement.gain(:ready(branch))
+      and after.held(:unsorted(branch))
+        == before.held(:unsorted(branch)) + movement.gain(:unsorted(branch))
+      and after.held(:worn(branch)) == before.held(:worn(branch)) + movement.gain(:worn(branch))
+      and after.held(:shredder) == before.held(:shredder) + movement.gain(:shredder)
+  }
 }
 
 // Whether every other branch's vault is as it was, but for having fewer notes on their way to it.
