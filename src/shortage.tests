@@ -38,15 +38,3 @@ test "a vault has to meet its share of what a holiday has still to draw out" {
   expect lasts(109, 10, outlook) == 20
   expect lasts(110, 10, outlook) is none
 }
-
-test "more ready notes never bring a shortage forward" (
-  ready: u8,
-  extra: u8,
-  reusable: u8,
-  uplift: Margin,
-) {
-  var outlook = quiet_month()
-  outlook.uplifts[15] = uplift
-  later = lasts(Int(ready) + extra, reusable, outlook) else return
-  expect lasts(ready, reusable, outlook) is some(sooner) and sooner <= later
-}

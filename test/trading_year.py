@@ -1,7 +1,10 @@
 #!/usr/bin/env python3
-"""Runs a year of trading through two copies of the built server, with cashiers working at once.
+"""Checks three things on two copies of the built server, which share a database.
 
-The reports are compared with a plain model of what README.md says, in exact fractions.
+- A year of trading, with cashiers working at once. The reports are compared with a plain model of
+  what README.md says, in exact fractions.
+- The largest figures and the furthest days that the routes take.
+- Voids of one issue that race each other, of which just one may be accepted.
 """
 import random
 from concurrent.futures import ThreadPoolExecutor
