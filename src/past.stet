@@ -69,6 +69,8 @@ const worn_change: Sql = """
   case when kind = 'sorting' then worn when kind = 'destruction' then -notes else 0 end
   """
 
+type Condition = sql.Fragment<Journal>
+
 // None of these is ever null, but the check of the SQL can't tell that `min` has a row to go by.
 data Figures is Row {
   least_circulating: Int?,
@@ -104,8 +106,11 @@ fn read(
     }
   }
 
-  changes_vault: sql.Fragment<Journal> =
-    "(coalesce(from_branch_id, branch_id) = {branch_id} and kind not in ('printing', 'deposit'))"
+  // Postgres plans each of these choices as a statement of its own, which a parameter would
+  // prevent.
+  var in_circulation: Condition = "false", in_vault: Condition = "false"
+  if reads_circulation { in_circulation = "circulation_change <> 0" }
+  if branch_id is some(id) { in_vault = "coalesce(from_branch_id, branch_id) = {id}" }
 
   // Taking away the changes from a day on gives what was held at the end of the day before. The row
   // that changes nothing gives the period's last day a figure, even if no movement follows it.
@@ -119,13 +124,12 @@ fn read(
         {vault.ready} - sum(ready) over from_then_on as ready,
         {vault.worn} - sum(worn) over from_then_on as worn
       from (
-        select day, sum(circulation_change) filter (where {reads_circulation}) as circulating,
-          sum({ready_change}) filter (where {changes_vault}) as ready,
-          sum({worn_change}) filter (where {changes_vault}) as worn
+        select day, sum(circulation_change) filter (where {in_circulation}) as circulating,
+          sum({ready_change}) filter (where {in_vault}) as ready,
+          sum({worn_change}) filter (where {in_vault}) as worn
         from {journal}
         where denomination_id = {movement.denomination_id} and day > {first_day}
-          and ({changes_vault} or ({reads_circulation} and circulation_change <> 0))
-          and status <> 'void'
+          and ({in_circulation} or ({in_vault} and kind <> 'deposit')) and status <> 'void'
         group by day
         union all select coalesce({until}::date, 'infinity'), 0, 0, 0) changes
       window from_then_on as (order by day desc)) day_before
