@@ -1,18 +1,26 @@
 # Banknote wear and replacement
 
-An HTTP service on Postgres that follows banknotes out to banks and back to the shredder. From what cashiers record, it derives what's circulating, estimates how long each denomination lasts, proposes next year's print order, shows which vaults would run short first, and plans what to ship to them.
+A central bank has to order new notes a year ahead. This HTTP service follows its notes out to commercial banks and back to the shredder, and works out how many to order. It also shows which branch vaults would run short first, and plans what to ship to them. It keeps its data in Postgres.
 
-## Running it
+Three kinds of people use it:
 
-`stet build` writes the server to tmp/main. Set `DATABASE_URL` to a database on Postgres 14 or later, and it makes its own tables. It listens on `HOST` and `PORT`, which default to 127.0.0.1 and 8080.
+- **Cashiers** record what happens at their own branch. They issue bundles to banks, take deposits, sort those into reusable and worn notes, destroy the worn ones, and ship notes to other branches.
+- **Economists** set each denomination's policy, enter the holidays, read the reports and place the orders.
+- **Admins** add branches, banks and accounts, and correct mistakes. They may also do whatever an economist may.
 
+## From an empty database to an order
+
+You need `stet`, curl 7.82 or later, and an empty database on Postgres 14 or later, with its address in `DATABASE_URL`. Build the server and start it. It makes its own tables, and listens on `HOST` and `PORT`, which default to 127.0.0.1 and 8080.
+
+    stet build
     export ADMIN_TOKEN=$(openssl rand -hex 16)
     tmp/main &
-
-Once it's ready, set up a branch and a denomination, issue some notes, and read the reports:
+    until curl -sf -o /dev/null 127.0.0.1:8080/healthz; do sleep 1; done
 
     call() { curl -s -w '\n' -H "Authorization: Bearer $1" "127.0.0.1:8080$2" ${3:+--json "$3"}; }
     admin() { call "$ADMIN_TOKEN" "$@"; }
+
+As the admin, add a branch, a bank and a denomination. Then open the books, with 5,000,000 notes in circulation and 400,000 ready in the vault, and give a cashier a token.
 
     admin /branches '{"name": "North"}'
     admin /banks '{"name": "Harbour Bank"}'
@@ -23,19 +31,43 @@ Once it's ready, set up a branch and a denomination, issue some notes, and read 
     admin /accounts '{"name": "Ann", "role": "cashier", "branch_id": 1}'
     ann=$(admin /accounts/2/token '{}' | cut -d '"' -f 4)
 
+As the cashier, record a day's work. Each reply has the new movement's `id`, and the deposit's is 4.
+
     call "$ann" /issues '{"denomination_id": 1, "bank_id": 1, "bundles": 12}'
     call "$ann" /deposits '{"denomination_id": 1, "bank_id": 1, "notes": 9000}'
     call "$ann" /sortings '{"deposit_id": 4, "reusable": 7000, "worn": 2000}'
     call "$ann" /destructions '{"denomination_id": 1, "notes": 2000}'
 
-    admin /denominations/1/position
+Now ask for next year's order.
+
     admin /proposal
-    admin /shortages
-    admin /denominations/1/supply-plan
+
+This was the answer on 8 January 2027, with line breaks added. On another day, the dates, the wear and the size of the order will differ.
+
+```json
+{"year": 2028, "items": [{
+  "denomination_id": 1, "face_value": 20.00,
+  "life": {"days": 1100, "source": "assumed", "days_observed": 8,
+    "notes_worn": 2000, "notes_destroyed": 2000},
+  "peak_day": "2027-01-08",
+  "order": {
+    "needed": {"peak": 5003000, "reserve": 500300, "wear": 3292884},
+    "available": {"in_circulation": 5003000, "ready": 395000, "in_transit": 0, "on_order": 0},
+    "batches": 14, "notes": 3500000}}]}
+```
+
+It proposes 14 batches, which is 3,500,000 notes. To see why, read it from the top:
+
+- **`life`** is how long a note lasts. Eight days are too few to measure that, so it's the 1,100 days that the policy assumes.
+- **`needed`** comes to 8,796,184. The `peak` is the most notes that will be circulating on any day from today through the end of next year, and falls on `peak_day`. With no growth and no holidays, that's today. The `reserve` is the policy's 10% of the peak, and `wear` is the notes that will wear out in that time.
+- **`available`** comes to 5,398,000. It leaves out unsorted and worn notes. `on_order` is what's unprinted of the uncanceled orders for next year or any earlier one.
+- **`batches`** makes up the 3,398,184 that are lacking, in whole batches of 250,000.
+
+A proposal records nothing. Once you place the order with `POST /print-orders`, it counts as `on_order`, and the proposal falls to zero.
 
 ## Routes
 
-Bodies are JSON, and `?` marks an optional field. An admin may also do whatever an economist may. A cashier always acts for their own branch.
+Bodies are JSON, and `?` marks an optional field. A cashier always acts for their own branch.
 
 | Who | Route | Body, or what it shows |
 |-|-|-|
@@ -76,15 +108,15 @@ Bodies are JSON, and `?` marks an optional field. An admin may also do whatever 
 
 Open each vault with its ready notes. If it also holds unsorted or worn ones, add those to circulation's opening, and have its cashier record them as a deposit, from any bank, dated on the day of that opening. They can be sorted then or at any later time.
 
-Every deposit dated on the day of circulation's opening is starting stock, in any branch. Its sorting moves notes as always, but counts toward neither `notes_worn` nor a vault's rates, nor the day that those run from. So a real deposit on that day is left out too. To have it count, open the books on the day before.
+Every deposit dated on the day of circulation's opening is starting stock, in any branch. Its sorting moves notes as always, but counts toward neither `notes_worn` nor a vault's rates, nor the day that those run from. So a real deposit on that day is left out too. To have it count, open the books on the day before. Correcting the opening's day changes which deposits are starting stock, and while circulation has no opening, none are.
 
 ## How it forecasts
 
 - **Life** is the average circulation divided by the notes sorted as worn per day, over its history. That's the last 365 days, or those from circulation's opening if they're fewer, leaving out any at the start that end with nothing circulating. With under 90 days of history, or none worn, it's the policy's `assumed_life_days`. It shows that count as `notes_worn`. It also shows `notes_destroyed`, which makes no difference to it.
-- **Circulation** is projected for each day through 31 December of next year. It starts from the latest day that wasn't a holiday, or from today's circulation without its holiday's uplift if that's more, or if every day on record was a holiday. It grows in a straight line at the policy's rate, and rises by each holiday's uplift while that lasts.
+- **Circulation** is projected for each day through 31 December of next year. It starts from the latest day that wasn't a holiday, or from today's circulation without its holiday's uplift if that's more, or if every day on record was a holiday. It grows in a straight line at the policy's rate, and rises by each holiday's uplift while that lasts, or by the highest where they overlap. Only holidays that have been entered count, so enter each year's.
   - In finding where it starts, and only there, the 14 days after a holiday count as days of that holiday, since its notes may still be out. Notes that stay out longer are taken for growth. Books that are opened in those 14 days may start low, as the uplift is taken off even if its notes are back.
 - **The order** is the peak, plus the reserve, plus the notes that will wear out by the end of next year, less those that are circulating, ready, in transit or already on order. It's rounded up to whole batches.
-- **A vault runs short** on the first day that its ready notes can't meet demand, if nothing reaches it. It goes on issuing notes, and sorting out reusable ones, at its rates of the last year, and meets a share of each holiday in proportion to what it has issued. A new vault's rates run from its first issue or sorting. An older one's are spread over all 365 days, however quiet, so a vault that reopens is warned of late.
+- **A vault runs short** on the first day that its ready notes can't meet demand, if nothing reaches it. It goes on issuing notes, and sorting out reusable ones, at its rates of the last year, and meets a share of each holiday in proportion to what it has issued. A new vault's rates run from its first issue or sorting. An older one's are spread over all 365 days, however quiet.
 
 ## How it plans supply
 
@@ -101,78 +133,43 @@ A plan records nothing. In it, a vault is short just as above, except that notes
 - **`overdue`,** what was due before today and is still awaited, with its `movement_id` or a delivery's `order_id`. No vault counts on it.
 - **`unscheduled`,** the unprinted notes of uncanceled orders, of any year, that no delivery has outstanding. No vault counts on those either.
 
-NOTES.md has the finer rules, and any open question.
+NOTES.md has the finer rules.
 
-## What's proved, and what isn't
+## Known limits
 
-No proof sees what a SQL statement does. So each starts from the figures that were read from the database, and ends before they're saved or written as JSON. Reading a request is also only tested: for example, that bundles become the right number of notes, or that a sorting's reusable and worn counts aren't swapped. No proof says that a request can't end in a panic.
+- Lost or stolen notes can't be written off, so they go on counting as ready or in transit.
+- A denomination's face value and bundle size can't be changed, even if they were mistyped.
+- A branch can't be closed. One that has shipped away its notes is shown as short, and a plan sends it more.
+- A vault's opening is added to whatever it has already received, so counting those notes in it counts them twice.
+- A mistyped year is accepted. An order for 2018 counts as on order until it's canceled, and a holiday that runs for years can hide the real ones.
+- A vault's rates are spread over all the days since its first issue or sorting, up to 365. So one that has reopened, or has only just become busy, is warned of late.
+- A new vault gets almost no share of a coming holiday, and a past holiday in its short record is taken for its daily trade.
+- A plan may empty a vault that has yet to issue. It also looks no further than its own days, so a short plan can bring a sender's shortage forward.
+- A schedule that lists only what's still to come is taken as filled by the order's earlier printings.
+- A cashier can find the exact total in circulation, by trying about 40 deposits and voiding those that fit. Those stay in the journal under their name.
+- A misspelled name in a query is ignored, so `supply-plan?day=3` plans for 90 days.
 
-### Proved
+## What's proved, and what's only tested
 
-The books:
+The proofs start from the figures that were read from the database, and end before those are saved or written as JSON. None says that a request can't end in a panic.
 
-- A denomination's books, and the position made from them, always balance: printed notes equal those in vaults, in transit, in circulation and destroyed. That the position has each figure under the right heading is only tested.
-- The books allow a movement or a void just when all of these hold. Finding the past figures is only tested.
-  - Each place that it takes notes from has enough now.
-  - It wouldn't take its vault's ready or worn notes below zero on any day since the movement's.
-  - It wouldn't take circulation below zero or over a trillion on any of those days.
-- Only ready notes can be issued or shipped.
-- Except by a void:
-  - Notes only become ready by an opening balance or its correction, by arriving where they were sent, or by being sorted as reusable.
-  - Notes only leave transit by arriving, only a sorting reduces the unsorted notes, and worn notes only leave for the shredder.
-- Undoing a movement straight away leaves every place as it was.
-- The books allow a correction just when its outcome keeps the opening's place at or above zero on every day from the earlier of the old day and the new, and doesn't pass the trillion. Every place then changes by just the difference that the true count would have made at first. Finding the place's past, and putting the new opening in the journal, are only tested.
-- A route only saves the books after asking for their lock in the same transaction. What it saves is the result of a movement, a void or a correction that they allowed.
+These are proved:
 
-The forecasts, given the books, the last year's history, the holidays, the open orders and each vault's rates. Working those out, including each past day's circulation, where the history starts, the worn notes and which deposits are starting stock, is only tested.
+- **The books** always balance. Only ready notes can be issued or shipped. Except by a void, notes only become ready by an opening or its correction, by arriving, or by being sorted as reusable.
+- **A movement, a void or a correction** is refused by the books just when a place would have too few notes, now or on a past day, or the limit of a trillion would be passed. A route only saves books that they allowed, after asking for their lock and calling the check of its caller's token.
+- **The forecasts** follow the rules above for the life, the projected circulation, the order and the day that a vault runs short. The order covers the peak, the reserve and the wear in the fewest whole batches.
+- **An uncanceled order's notes** are exactly its printed, outstanding and unscheduled ones.
+- **A supply plan** has each vault's figures as described above. It ships only ready notes, leaves no sender short on its days, and either meets every need or ships every spare note.
+- **A cashier** only records and voids their own branch's work, and can't void what was recorded before today, unless it's an unsorted deposit. All that they can do to another vault is to send it notes, or take back those on their way. A refusal by the books reads the same whatever is in circulation or in other vaults, though for a void this relies on Postgres's checks.
 
-- The life follows the formula above, rounded down to whole days, and to no less than one. The counts that are shown with it are only tested.
-- In the proposal, the number of notes destroyed makes no difference to a life's days or to the notes ordered, given the same circulation, worn count and usable notes. That a destruction or its void leaves those the same is only tested.
-- The projection covers just the days from today through 31 December of next year. Each day's figure follows the rule for circulation above, with that day's highest holiday, rounded up to a whole note. Today's is never less than what's circulating. It's only more if the projection starts from a day that wasn't a holiday, or in the 14 days after one.
-- The order covers every one of those days and holidays, plus the reserve and the wear, in the fewest whole batches that do, without counting on unsorted or worn notes. `peak_day` is a day on which the peak falls. The figures shown as `available` are only tested.
-- A vault runs short on the first day, from tomorrow, that its ready notes can't meet the demand described above. Each denomination's list has every such vault and no other, and the sort puts the soonest first. Gathering them into one report is only tested.
-- A denomination's shortages ask the database for its own books, history, holidays and rates, and use those holidays. That the life, the proposal and the supply plan ask for the right denomination's is only tested.
+At every commit, Postgres checks that the stored books balance, that no place is below zero, and that each figure equals the total of the movements that aren't void. It also checks that a deposit is sorted or a shipment received only once, and that no movement is deleted or rewritten. The trigger that keeps those totals is only tested.
 
-An order's schedule, given its deliveries in order and its printings to each branch:
+Everything else is only tested. That includes:
 
-- Each delivery's outstanding notes follow the rule above. An uncanceled order's notes are exactly its printed, outstanding and unscheduled ones, and a canceled order has none outstanding or unscheduled. Adding up the orders for a plan is only tested.
+- Reading requests and writing replies, and all the SQL. That's what finds a place's past, a denomination's history, its starting stock and each vault's rates.
+- The figures that are only shown, such as `available`, and gathering the right denomination's figures into each report.
+- Who a plan serves first, that its shipments are whole bundles, and that they're all accepted.
+- Finding a caller's role and branch, which rows they see, that a cashier is sent the refusal described above, and that an ended token is refused.
+- The other refusals and their order, retries, and people working at once.
 
-A supply plan, given the projection and each vault's ready notes, rates, transit days and awaited notes. Finding those is only tested.
-
-- A vault is short by the shortages' own rule, with the notes that are due from today through that day added. Overdue ones don't count.
-- `short_on`, `needs`, `spare`, `unmet` and `still_short_on` are as described above.
-- A vault's shipments come to no more than its ready notes, and leave it short on none of the plan's days.
-- No vault is shipped more than it needs, and either every need is met or every spare note is shipped. Who is served first and by whom, and that each shipment is in whole bundles, are only tested.
-
-Cashiers:
-
-- A cashier only records their own branch's movements, and all that those can do to another vault is to send it notes. Finding the cashier's branch, and that what they sort or receive belongs to it, is only tested.
-- A cashier can only void their own branch's work, which leaves out openings, printings and shipments from other branches. They can't void what was recorded before today, unless it's an unsorted deposit.
-- Neither a cashier nor an admin can void what's already void, sorted or received.
-- Those two rules refuse no other void. But that such a void then goes through, if the books allow it, is only tested. So are the order of the refusals, and finding the caller's role and branch, today's date, and the movement's status and time of recording.
-- All that a cashier's void can do to another vault is to take back notes that were on their way to it.
-- Whether the books refuse a cashier's movement or void depends only on their own vault and its past, and on whether it fits with circulation. The refusal reads the same whatever is in circulation or in other vaults. NOTES.md says what it still tells them.
-  - For a void, this assumes what Postgres checks below: a pending shipment's notes are still in transit, and a destruction's notes are counted as destroyed.
-  - That the routes send this refusal is only tested, and nothing checks how long a reply takes.
-
-Tokens:
-
-- The books and the tokens only change in a transaction that has called the check of its caller's token. That this check refuses an ended token, and that the other writes make it too, is only tested.
-
-### Checked by Postgres at every commit
-
-- The stored books balance, and no place holds fewer than zero notes.
-- Every figure in them equals the total of the movements that aren't void. That includes circulation as the life's history adds it up. A trigger keeps those totals, and is only tested. The server won't upgrade a database whose books already disagree with its journal.
-- Each vault's unsorted and incoming notes match its pending deposits and shipments. A sorting or an arrival covers the whole of one of those, and only once.
-- A movement is never deleted or rewritten. Only its status changes, and a void is final.
-
-### Only tested
-
-- The other refusals, such as for a miscount, a date, or a printing beyond its order, and the queries behind the reports. Random movements, late entries, voids and corrections are compared with a plain journal, and random vaults' shortages with a plain model. test/trading_year.py runs a year of trading through two real servers, and compares the reports with a plain model.
-- That after a correction every report is what the true count and day would have given, that a refused one changes nothing, and that nobody sees one half made.
-- That starting stock changes no forecast. Random books that began with it are compared with the same books opened with it already sorted.
-- That a cashier's void leaves the figures that an admin's would, that the journal names who recorded and who voided a movement, that a refused void changes nothing, and that only one of several at once is accepted. test/trading_year.py also races those on two real servers.
-- That a plan's shipments are all accepted, that the same request then proposes no more, that `short_on` agrees with `/shortages` when nothing is awaited, and the `overdue` list. test/supply_plans.py checks those on random books, and compares each whole plan with a plain model.
-- That a plan or a schedule counts no note twice while printings and voids are being recorded.
-- Roles, retries, and cashiers and admins working at once. Thousands of generated requests look for one that gets a 500.
-- Which rows a cashier sees. One test runs every route twice, with another branch having issued different amounts, and the cashier's replies have to be the same.
+The tests compare random books with plain models, and the scripts in test/ run two real servers on one database. To run all of the checks, use `stet prove --thorough` and then `stet test --thorough --scripts`.
